@@ -1,0 +1,9 @@
+// Recordings for the tests.
+import random
+import ./drive { Sample }
+
+// Stands in for speech: no stretch of it occurs twice.
+pub fn speech(length: Size, seed: u64 = 1) -> List<Sample> {
+  var rng = random.new(seed)
+  List.filled_by(length, _ => u32.wrap(rng.next()))
+}
