@@ -13,10 +13,16 @@ pub type Speed = Int where 1 <= it <= top_speed
 
 pub const top_speed = 24
 
+// A read starts at most this many samples early or late. One from sector 0 starts exactly, because
+// the start of the disc is a hard stop.
+pub const max_jitter = 256
+
 pub port Drive {
   // The length of the recording in samples, from the disc's table of contents.
   length() readonly -> Size
 
+  // The answer is always of the right size. It doesn't say where the read landed, or whether any
+  // samples were dropped or made up.
   read(first_sector: Size, sectors: Size, speed: Speed) within forever
     -> sound(List<Sample>) | broken(io.Error)
     guarded claim if result is :sound(samples) { samples.size == sectors * sector_samples }

@@ -5,7 +5,7 @@ import cli
 import io
 import ./disc { DiscError }
 import ./drive { Drive, DriveError, sector_samples, sectors_per_second }
-import ./simulator { Simulator }
+import ./simulator { Faults, Simulator }
 
 // Recovers the sound on DISC, a file of raw CD audio, through a simulated drive.
 data Options { disc: cli.File, folder: cli.File }
@@ -31,7 +31,9 @@ fn recover(folder: Path) {
 }
 
 fn run(options: Options) {
-  with Drive = Simulator(disc.open(options.disc.path())) { recover(options.folder.path()) }
+  with Drive = Simulator(disc.open(options.disc.path()), Faults {}) {
+    recover(options.folder.path())
+  }
 }
 
 fn main() -> u8 {

@@ -1,20 +1,100 @@
-// The invented drive.
+// The invented drive. It lands off position, drops samples and hides its errors.
+import random
 import ./disc { Disc }
-import ./drive { Drive, Sample, Speed, sector_samples }
+import ./drive { Drive, Sample, Speed, max_jitter, sector_samples, sectors_per_second }
 
-pub type Simulator { disc: Disc }
+const sectors_per_minute = 60 * sectors_per_second
+const frame_samples = 6  // Samples are misread a frame at a time, as on a CD.
+const max_drop = 256
 
-pub fn Simulator.new(take disc: Disc) -> Simulator { Simulator { disc } }
+pub type Jitter = Int where 0 <= it <= max_jitter
+
+// How often something happens in a minute of sound. It happens at most once in a sector.
+pub type Rate = Int where 0 <= it <= sectors_per_minute
+
+// The samples from `first` to `last`, including both.
+pub data Stretch { first: Size, last: Size } where first <= last
+
+pub data Faults {
+  seed: u64 = 0,
+  jitter: Jitter = 0,
+  drops: Rate = 0,
+  errors: Rate = 0,
+  scratches: List<Stretch> = [],  // These are easier to read slowly.
+  holes: List<Stretch> = [],      // These can't be read at any speed.
+}
+
+pub type Simulator {
+  disc: Disc,
+  faults: Faults,
+  rng: random.Rng,
+  head: Size = 0,  // The next sample to pass under the laser.
+}
+
+pub fn Simulator.new(take disc: Disc, take faults: Faults) -> Simulator {
+  Simulator { disc, rng: random.new(faults.seed), faults }
+}
 
 pub Simulator is Drive {
   fn length(self) -> Size { @disc.length }
 
-  fn read(edit self, first_sector: Size, sectors: Size, _speed: Speed) -> Drive.read {
+  fn read(edit self, first_sector: Size, sectors: Size, speed: Speed) -> Drive.read {
     var samples = List<Sample>()
-    @disc.copy_to(edit samples, first_sector * sector_samples, sectors * sector_samples) catch e {
-      return :broken(e)
+    samples.reserve(sectors * sector_samples)
+    @land(first_sector)
+    for _ in 0..sectors {
+      samples.extend(@read_sector(speed) catch e { return :broken(e) })
     }
 
     :sound(samples)
+  }
+}
+
+fn Simulator.land(edit self, sector: Size) {
+  error = if sector == 0 { 0 } else { @rng.between(-@faults.jitter, @faults.jitter) }
+  @head = sector * sector_samples + error
+}
+
+// Reads a sector's worth of samples from wherever the head is.
+fn Simulator.read_sector(edit self, speed: Speed) -> List<Sample> {
+  dropped = if @happens(@faults.drops) { @rng.between(1, max_drop) } else { 0 }
+  var samples = List<Sample>()
+  @disc.copy_to(edit samples, @head, sector_samples + dropped)
+
+  for hole in @faults.holes { misread(edit samples, @head, hole, 100, edit @rng) }
+  for scratch in @faults.scratches { misread(edit samples, @head, scratch, 2 * speed, edit @rng) }
+  if @happens(@faults.errors) {
+    first = @head + @rng.below(sector_samples - frame_samples)
+    misread(edit samples, @head, Stretch { first, last: first + frame_samples - 1 }, 100, edit @rng)
+  }
+
+  @head += samples.size
+  if dropped > 0 {
+    at = @rng.below(sector_samples)
+    samples.remove_range(at, at + dropped)
+  }
+
+  samples
+}
+
+fn Simulator.happens(edit self, rate: Rate) -> Bool { @rng.below(sectors_per_minute) < rate }
+
+// Spoils `percent` of the damaged frames among `samples`, which begin at `start` on the disc. The
+// drive hides each error by holding the level of the sample before, with a little noise.
+fn misread(
+  edit samples: [Sample],
+  start: Size,
+  damage: Stretch,
+  percent: Int,
+  edit rng: random.Rng,
+) {
+  low_bits: u32 = 0x00ff_00ff
+  end = min(damage.last + 1 - start, samples.size)
+  for frame in max(damage.first - start, 0)..end by frame_samples {
+    if rng.below(100) >= percent { continue }
+    for at in frame..min(frame + frame_samples, end) {
+      held = samples[max(at - 1, 0)]
+      samples[at] = (held & ~low_bits) | (u32.wrap(rng.next()) & low_bits)
+    }
   }
 }

@@ -1,0 +1,57 @@
+import system { FakeDisk }
+import ./bench { drive_with }
+
+with Fs, Disk, FileInfo, FileControl = FakeDisk.new()
+
+// Each sample says where on the disc it came from.
+fn numbered(sectors: Size) -> List<Sample> {
+  List.filled_by(sectors * sector_samples, at => u32(at))
+}
+
+fn wrong_positions(samples: [Sample]) -> List<Int> {
+  List.filled_by(samples.size, at => at).filter(at => Int(samples[at]) != at)
+}
+
+test "a drive with no faults reads the disc, and then silence" {
+  with Drive = drive_with(numbered(2), Faults {}) {
+    expect drive.request(1, 2, 1) == numbered(2)[588..] + List.filled(588, u32(0))
+  }
+}
+
+test "reads land all over the jitter's range, except at the start of the disc" {
+  with Drive = drive_with(numbered(4), Faults { jitter: 3 }) {
+    landings = List.filled_by(200, _ => Int(drive.request(2, 1, 1)[0]) - 2 * 588)
+    expect Set.of(landings).keys().sorted() == [-3, -2, -1, 0, 1, 2, 3]
+    for _ in 0..20 { expect drive.request(0, 1, 1) == numbered(1) }
+  }
+}
+
+test "a drop moves all that follows it forward" (seed: u64) {
+  with Drive = drive_with(numbered(20), Faults { seed, drops: 4500 }) {
+    samples = drive.request(0, 10, 1)
+    for at in 1..samples.size { expect samples[at] > samples[at - 1] }
+    expect 10 <= Int(samples[5879]) - 5879 <= 10 * max_drop
+  }
+}
+
+test "a hole is misread at any speed, and differently each time" {
+  with Drive = drive_with(numbered(2), Faults { holes: [Stretch { first: 585, last: 592 }] }) {
+    samples = drive.request(0, 2, each(1, 24))
+    expect wrong_positions(samples) == [585, 586, 587, 588, 589, 590, 591, 592]
+    expect drive.request(0, 2, 1) != samples
+  }
+}
+
+test "a scratch is easier to read slowly" {
+  faults = Faults { scratches: [Stretch { first: 0, last: 9999 }] }
+  with Drive = drive_with(numbered(20), faults) {
+    expect 4000 < wrong_positions(drive.request(0, 20, 24)).size < 5600
+    expect 100 < wrong_positions(drive.request(0, 20, 1)).size < 300
+  }
+}
+
+test "a stray error spoils one frame" {
+  with Drive = drive_with(numbered(1), Faults { errors: 4500 }) {
+    expect wrong_positions(drive.request(0, 1, 1)).size == frame_samples
+  }
+}
