@@ -21,8 +21,11 @@ pub port Drive {
   // The length of the recording in samples, from the disc's table of contents.
   length() readonly -> Size
 
-  // The answer is always of the right size. It doesn't say where the read landed, or whether any
-  // samples were dropped or made up.
+  // How long the drive has been at work. Each read moves this on by the time that it takes.
+  clock() readonly -> Duration
+
+  // The answer is always of the right size. It doesn't say where the read landed, whether any
+  // samples were dropped or made up, or whether they came from the drive's memory.
   read(first_sector: Size, sectors: Size, speed: Speed) within forever
     -> sound(List<Sample>) | broken(io.Error)
     guarded claim if result is :sound(samples) { samples.size == sectors * sector_samples }

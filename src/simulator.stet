@@ -1,4 +1,6 @@
-// The invented drive. It lands off position, drops samples and hides its errors.
+// The invented drive. It lands off position, drops samples, hides its errors, and answers from its
+// memory whenever it can. Its time is simulated too, so a run never waits for it.
+import lru { Lru }
 import random
 import ./disc { Disc }
 import ./drive { Drive, Sample, Speed, max_jitter, sector_samples, sectors_per_second }
@@ -6,6 +8,9 @@ import ./drive { Drive, Sample, Speed, max_jitter, sector_samples, sectors_per_s
 const sectors_per_minute = 60 * sectors_per_second
 const frame_samples = 6  // Samples are misread a frame at a time, as on a CD.
 const max_drop = 256
+const memory_time = 70us  // The time to send one sector from memory.
+const seek_time = 5ms
+const turn_ms = 200  // The time for one turn of the disc, at the speed of play.
 
 pub type Jitter = Int where 0 <= it <= max_jitter
 
@@ -17,6 +22,7 @@ pub data Stretch { first: Size, last: Size } where first <= last
 
 pub data Faults {
   seed: u64 = 0,
+  memory: Size = 0,  // The drive remembers this many of the sectors that it sent last.
   jitter: Jitter = 0,
   drops: Rate = 0,
   errors: Rate = 0,
@@ -28,29 +34,46 @@ pub type Simulator {
   disc: Disc,
   faults: Faults,
   rng: random.Rng,
+  memory: Lru<Int, List<Sample>>,
+  clock: Duration = 0s,
   head: Size = 0,  // The next sample to pass under the laser.
 }
 
 pub fn Simulator.new(take disc: Disc, take faults: Faults) -> Simulator {
-  Simulator { disc, rng: random.new(faults.seed), faults }
+  memory = Lru.new<Int, List<Sample>>(max_entries: faults.memory, max_weight: faults.memory)
+  Simulator { disc, rng: random.new(faults.seed), memory, faults }
 }
 
 pub Simulator is Drive {
   fn length(self) -> Size { @disc.length }
+  fn clock(self) -> Duration { @clock }
 
   fn read(edit self, first_sector: Size, sectors: Size, speed: Speed) -> Drive.read {
     var samples = List<Sample>()
     samples.reserve(sectors * sector_samples)
-    @land(first_sector)
-    for _ in 0..sectors {
-      samples.extend(@read_sector(speed) catch e { return :broken(e) })
+    @clock += @rng.between(100, 300) * 1us
+    var is_following = false
+    for sector in first_sector..first_sector + sectors {
+      if @memory.lookup(sector) is some(remembered) {
+        samples.extend(remembered)
+        @clock += memory_time
+        is_following = false
+        continue
+      }
+
+      if not is_following { @land(sector, speed) }
+      is_following = true
+      fresh = @read_sector(speed) catch e { return :broken(e) }
+      samples.extend(fresh)
+      _ = @memory.put(sector, fresh, weight: 1)
     }
 
     :sound(samples)
   }
 }
 
-fn Simulator.land(edit self, sector: Size) {
+fn Simulator.land(edit self, sector: Size, speed: Speed) {
+  @clock += seek_time + @rng.below(turn_ms) * 1ms / speed
   error = if sector == 0 { 0 } else { @rng.between(-@faults.jitter, @faults.jitter) }
   @head = sector * sector_samples + error
 }
@@ -69,6 +92,7 @@ fn Simulator.read_sector(edit self, speed: Speed) -> List<Sample> {
   }
 
   @head += samples.size
+  @clock += 1_000_000.ceil_div(sectors_per_second * speed) * 1us
   if dropped > 0 {
     at = @rng.below(sector_samples)
     samples.remove_range(at, at + dropped)

@@ -55,3 +55,27 @@ test "a stray error spoils one frame" {
     expect wrong_positions(drive.request(0, 1, 1)).size == frame_samples
   }
 }
+
+fn time_to_read(first_sector: Size, sectors: Size) -> Duration {
+  started = Drive.clock()
+  _ = drive.request(first_sector, sectors, 1)
+  Drive.clock() - started
+}
+
+test "the memory repeats an answer with its mistakes, even for part of a request" {
+  with Drive = drive_with(numbered(9), Faults { memory: 8, jitter: 256, errors: 4500 }) {
+    first = drive.request(2, 3, 24)
+    expect drive.request(2, 3, 1) == first
+    expect drive.request(1, 6, 1)[588..4 * 588] == first
+  }
+}
+
+test "the memory is quick, and forgets the sector that was used longest ago" {
+  with Drive = drive_with(numbered(9), Faults { memory: 3 }) {
+    expect time_to_read(0, 3) > 40ms
+    expect time_to_read(0, 1) < 1ms
+    expect time_to_read(3, 1) > 13ms
+    expect time_to_read(0, 1) < 1ms
+    expect time_to_read(1, 1) > 13ms
+  }
+}
