@@ -17,6 +17,9 @@ pub const top_speed = 24
 // the start of the disc is a hard stop.
 pub const max_jitter = 256
 
+// The silent sectors that follow the recording, and can be read like any others.
+pub const lead_out_sectors = 90 * sectors_per_second
+
 pub port Drive {
   // The length of the recording in samples, from the disc's table of contents.
   length() readonly -> Size
