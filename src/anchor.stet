@@ -1,0 +1,112 @@
+// Lines a read up with sound that's already known, by finding a short piece of it in the read.
+import ./drive { Sample }
+
+pub const anchor_samples = 32
+
+// How far from its expected place a piece is looked for. This allows for the jitter of two reads,
+// and a little more for dropped samples.
+pub const search_radius = 588
+
+// An anchor doesn't occur again within this distance. It's twice the search radius, so that a
+// search can't find a look-alike in a read where the real piece was spoiled.
+pub const clear_radius = 2 * search_radius
+
+// A piece of sound that allows only one alignment. Only `Anchor.at` can make one.
+pub type Anchor { pub readonly position: Int, pub readonly piece: List<Sample> }
+
+pub spec fn occurs_at(piece: [Sample], sound: [Sample], at: Int) -> Bool {
+  0 <= at and at + piece.size <= sound.size and sound[at..at + piece.size] == piece
+}
+
+// Makes an anchor of the piece at `position`, unless it repeats nearby or too little around it is
+// known to tell. `sound` begins at the position `start`.
+pub fn Anchor.at(sound: [Sample], start: Int, position: Int) -> Anchor? {
+  claim if result is some(anchor) {
+    anchor.position == position
+      and anchor.piece.size == anchor_samples
+      and clear_radius <= position - start <= sound.size - anchor_samples - clear_radius
+      and every shift in -clear_radius..=clear_radius {
+        occurs_at(anchor.piece, sound, position - start + shift) == (shift == 0)
+      }
+  }
+
+  at = position - start
+  if at < clear_radius or at + anchor_samples + clear_radius > sound.size { return none }
+  piece = sound[at..at + anchor_samples]
+  _ = try find_near(piece, sound, at, clear_radius)
+  Anchor { position, piece }
+}
+
+// Returns the last anchor in `sound` that's at `earliest` or later.
+pub fn Anchor.last_in(sound: [Sample], start: Int, earliest: Int) -> Anchor? {
+  var position = start + sound.size - anchor_samples - clear_radius
+  while position >= max(earliest, start + clear_radius) {
+    if Anchor.at(sound, start, position) is some(anchor) { return anchor }
+    position -= anchor_samples
+  }
+
+  none
+}
+
+// Returns the position at which a read really begins, given the one that it was asked for.
+pub fn Anchor.align(self, samples: [Sample], asked_start: Int) -> Int? {
+  @position - try find_near(@piece, samples, @position - asked_start, search_radius)
+}
+
+// Returns where `piece` occurs within `radius` of `expected`, if it occurs there exactly once.
+//
+// A rolling checksum, the sum of the samples under the piece, rules most places out in one step.
+// The samples decide wherever it matches, so a collision only costs time.
+pub fn find_near(piece: [Sample], sound: [Sample], expected: Int, radius: Size) -> Int? {
+  require piece.size == anchor_samples
+  claim if result is some(found) { expected - radius <= found <= expected + radius }
+  claim if result is some(found) {
+    every at in expected - radius..=expected + radius {
+      occurs_at(piece, sound, at) == (at == found)
+    }
+  }
+
+  // A piece that occurs just once is always found.
+  claim if result is none {
+    every at in expected - radius..=expected + radius {
+      if occurs_at(piece, sound, at) {
+        any other in expected - radius..=expected + radius {
+          other != at and occurs_at(piece, sound, other)
+        }
+      }
+    }
+  }
+
+  first = max(expected - radius, 0)
+  last = min(expected + radius, sound.size - anchor_samples)
+  if first > last { return none }
+
+  wanted = checksum(piece)
+  var rolling = checksum(sound[first..first + anchor_samples - 1])
+  var found: Int? = none
+  for at in first..last + 1 {
+    invariant rolling == sound[at..at + anchor_samples - 1].sum()
+    invariant if found is some(earlier) { first <= earlier < at }
+    invariant every done in first..at { occurs_at(piece, sound, done) == (found == done) }
+
+    rolling += sound[at + anchor_samples - 1]
+    if rolling == wanted and sound[at..at + anchor_samples] == piece {
+      if found is some(earlier) {
+        prove occurs_at(piece, sound, earlier) and occurs_at(piece, sound, at)
+        return none
+      }
+
+      found = at
+    }
+
+    rolling -= sound[at]
+  }
+
+  found
+}
+
+fn checksum(samples: [Sample]) -> Int {
+  claim result == samples.sum()
+
+  samples.sum(sample => Int(sample))
+}
