@@ -1,0 +1,88 @@
+// The reads of one region, and what they agree on.
+import ./anchor { Anchor }
+import ./drive { Sample }
+import ./fresh { Reading }
+import ./ledger { Aligned }
+
+// Two misreadings can begin alike by chance, so the last few samples of an agreement don't count.
+const margin = 8
+
+pub type Pool {
+  pub readonly aligned: List<Aligned> = [],  // The newest is last.
+  unaligned: List<Reading> = [],
+}
+
+// Two separate reads that hold the same samples, as far as the position `end`.
+pub type Agreement {
+  pub readonly first: read Aligned,
+  pub readonly second: read Aligned,
+  pub readonly end: Int,
+}
+  claim @first.reading.serial != @second.reading.serial
+
+pub fn Pool.new() -> Pool { Pool {} }
+
+pub fn Pool.add(edit self, take reading: Reading, anchor: Anchor?) {
+  if start_of(reading, anchor) is some(start) {
+    @aligned.push(Aligned { reading, start })
+  } else {
+    @unaligned.push(reading)
+  }
+}
+
+fn start_of(reading: Reading, anchor: Anchor?) -> Int? {
+  if anchor is some(known) { return known.align(reading.samples, reading.asked_start) }
+  if reading.asked_start == 0 { 0 } else { none }  // Only such a read is sure to land exactly.
+}
+
+// Lines the reads up again, which brings back those that dropped samples before this anchor.
+pub fn Pool.realign(edit self, anchor: Anchor) {
+  for edit each_read in @aligned {
+    if start_of(each_read.reading, anchor) is some(start) { each_read.start = start }
+  }
+
+  for reading in replace(edit @unaligned, []) { @add(reading, anchor) }
+  @aligned.sort_by(each_read => each_read.reading.serial)
+}
+
+// Finds the longest stretch from `position` on that `quorum` reads agree on. They must also hold
+// `context`, the samples just before it, which shows that they haven't slipped since their anchor.
+pub fn Pool.agreement(self, position: Int, context: [Sample], quorum: Int) -> Agreement? {
+  from self
+  require quorum >= 2
+
+  in_step = List
+    .filled_by(@aligned.size, at => at)
+    .filter(at => @aligned[at].between(position - context.size, position) == context)
+  var best: Agreement? = none
+  for first_at in in_step {
+    first = @aligned[first_at]
+    var matches = List<(Int, Int)>()
+    for at in in_step {
+      invariant every pair in matches { @aligned[pair.1].reading.serial < first.reading.serial }
+
+      other = @aligned[at]
+      if other.reading.serial < first.reading.serial {
+        matches.push((first.from(position).common_prefix(other.from(position)).size, at))
+      }
+    }
+
+    // Of the reads that agree with this one for longest, the last that's needed sets the end.
+    matches.sort_by(((length, _)) => -length)
+    (length, second_at) = matches.get(quorum - 2) else continue
+    end = position + length - margin
+    if end > (best?.end else position) {
+      best = Agreement { first, second: @aligned[second_at], end }
+    }
+  }
+
+  best
+}
+
+// Returns the newest read's samples in `from..end`. That read was the slowest, so it's likely the
+// best. If no read was lined up, one is taken to have landed where it was asked to.
+pub fn Pool.best_guess(self, from: Int, end: Int) -> List<Sample> {
+  if @aligned.last() is some(newest) { return newest.between(from, end) }
+  newest = @unaligned.last() else return List.filled(end - from, u32(0))
+  newest.samples[from - newest.asked_start..end - newest.asked_start]
+}
