@@ -1,0 +1,97 @@
+import system { FakeDisk }
+import ./bench { drive_with }
+import ./simulator { Faults, Stretch }
+import ./sounds { silence, speech, tone }
+
+with Fs, Disk, FileInfo, FileControl = FakeDisk.new()
+
+const second = 44_100
+
+data Request { first_sector: Size, sectors: Size, speed: Speed }
+
+// Notes each request for the recording, as opposed to the lead-out.
+type Spy { requests: List<Request> = [] }
+
+Spy is Drive {
+  forward length, clock
+
+  fn read(edit self, first_sector: Size, sectors: Size, speed: Speed) -> Drive.read {
+    if first_sector * 588 < Drive.length() {
+      @requests.push(Request { first_sector, sectors, speed })
+    }
+
+    Drive.read(first_sector, sectors, speed)
+  }
+}
+
+// `regions` has the requests that were made for each region.
+data Outcome { sound: List<Sample> = [], spans: List<Span> = [], regions: List<List<Request>> = [] }
+
+fn recovered(recording: [Sample], faults: Faults, retries: Retries = 16) -> Outcome {
+  var outcome = Outcome {}, spy = Spy {}
+  with Drive = drive_with(recording, faults) {
+    var recovery = Recovery.start(retries)
+    loop {
+      step = with Drive = edit spy { recovery.next_region() }
+      progress = step else break
+      outcome.sound.extend(progress.sound)
+      outcome.spans.extend(progress.spans)
+      outcome.regions.push(replace(edit spy.requests, []))
+    }
+  }
+
+  outcome
+}
+
+fn unsteady(seed: u64) -> Faults {
+  Faults { seed, memory: 100, jitter: 256, drops: 10, errors: 10 }
+}
+
+fn expect_perfect(recording: [Sample], faults: Faults) {
+  outcome = recovered(recording, faults)
+  expect outcome.spans == []
+  expect outcome.sound.size == recording.size
+  expect outcome.sound.common_prefix(recording).size == recording.size
+}
+
+test "a recording of any length comes through an unsteady drive unchanged" {
+  length = each(0, 1, 31, 588, 2400, second - 1, second, second + 1, 3 * second + 17)
+  expect_perfect(speech(length), unsteady(u64(each(0..4))))
+}
+
+test "a sound disc is read just twice, at top speed" {
+  outcome = recovered(speech(3 * second), Faults { memory: 300, jitter: 256 })
+  expect outcome.regions.map(reads => reads.map(request => request.speed))
+    == [[24, 24], [24, 24], [24, 24]]
+}
+
+test "drops and stray errors in nearly every read are mended" {
+  expect_perfect(speech(3 * second), Faults {
+    ..unsteady(u64(each(0..8))),
+    drops: 120,
+    errors: 240,
+  })
+}
+
+test "the drive slows down for a scratch, and speeds up after it" {
+  recording = speech(8 * second)
+  faults = Faults { jitter: 256, scratches: [Stretch { first: 50_000, last: 60_000 }] }
+  expect_perfect(recording, faults)
+
+  regions = recovered(recording, faults).regions
+  expect regions[1].first_items(6).map(request => request.speed) == [24, 24, 8, 4, 2, 1]
+  expect regions.map(reads => reads[0].speed) == [24, 24, 1, 2, 4, 8, 24, 24]
+}
+
+test "a short pause or tone keeps its exact length, wherever it falls" {
+  middle = if each(true, false) { silence(20_000) } else { tone(20_000, 100) }
+  expect_perfect(speech(each(0, 9000, 24_100, 40_000)) + middle + speech(second, 2), unsteady(7))
+}
+
+test "a region that can't be read gets its retries and no more" {
+  retries = each(1, 5, 64)
+  faults = Faults { ..unsteady(0), holes: [Stretch { first: 0, last: 999 }] }
+  outcome = recovered(speech(1000), faults, retries)
+  expect outcome.regions.map(reads => reads.size) == [retries + 2]
+  expect outcome.spans == [Span { start: 0, end: 1000, doubt: :unconfirmed }]
+}
