@@ -1,11 +1,13 @@
 // The reads of one region, and what they agree on.
-import ./anchor { Anchor }
+import ./anchor { Anchor, anchor_samples, find_near, search_radius }
 import ./drive { Sample }
 import ./fresh { Reading }
 import ./ledger { Aligned }
 
 // Two misreadings can begin alike by chance, so the last few samples of an agreement don't count.
 const margin = 8
+
+const resume_step = 8  // The far side of a hole is looked for at every so many samples.
 
 pub type Pool {
   pub readonly aligned: List<Aligned> = [],  // The newest is last.
@@ -77,6 +79,34 @@ pub fn Pool.agreement(self, position: Int, context: [Sample], quorum: Int) -> Ag
   }
 
   best
+}
+
+// Finds where the reads agree again after damage. Returns one read's samples from `from` to the end
+// of the first piece that they agree on, which is then the context for going on.
+pub fn Pool.across_damage(self, from: Int, end: Int, quorum: Int) -> [Sample]? {
+  for position in from..=end - anchor_samples by resume_step {
+    for candidate in reverse @aligned {
+      piece = candidate.between(position, position + anchor_samples)
+      if @is_sure_of(piece, position, quorum) {
+        return candidate.between(from, position + anchor_samples)
+      }
+    }
+  }
+
+  none
+}
+
+// Nothing within damage shows whether a read dropped samples there, and among many retries, two may
+// drop as many. But a drop only ever brings sound earlier. So a piece is only trusted if no read
+// has it later.
+fn Pool.is_sure_of(self, piece: [Sample], position: Int, quorum: Int) -> Bool {
+  if @aligned.count(other => other.from(position).starts_with(piece)) < quorum { return false }
+
+  places = @aligned.filter_map(other => {
+    other.start + try find_near(piece, other.reading.samples, position - other.start, search_radius)
+  })
+
+  places.count(place => place == position) >= quorum and places.all(place => place <= position)
 }
 
 // Returns the newest read's samples in `from..end`. That read was the slowest, so it's likely the

@@ -60,3 +60,20 @@ test "reads that landed in different places are joined by an anchor" {
   expect pool.agreement(2000, [], 2)?.end == 11 * 588 - 200 - margin
   expect pool.best_guess(2000, 2010) == sound[2000..2010]
 }
+
+// A read that has noise of its own in 1000..2000, and drops some of it.
+fn through_hole(seed: u64, dropped: Size) -> List<Sample> {
+  sound[..1000] + speech(1000 - dropped, seed) + sound[2000..] + silence(dropped)
+}
+
+test "the far side of a hole is placed by the reads that dropped nothing" {
+  slipped = [through_hole(2, 40), through_hole(3, 40)]
+  whole = [through_hole(4, 0), through_hole(5, 0)]
+  expect pool_of(whole[..] + slipped).across_damage(992, 4000, 2) == whole[1][992..2032]
+  expect pool_of(whole[..1] + slipped).across_damage(992, 4000, 2) is none
+}
+
+test "silence isn't the far side of a hole" {
+  reads = [speech(588, 2) + silence(6 * 588), speech(588, 3) + silence(6 * 588)]
+  expect pool_of(reads).across_damage(0, 3000, 2) is none
+}

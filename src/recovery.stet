@@ -67,7 +67,20 @@ fn Recovery.recover_until(edit self, end: Size) {
     }
   }
 
-  @guess(pool.best_guess(@ledger.done, end), :unconfirmed)
+  @give_up(edit pool, end)
+}
+
+// Lists what the reads never agreed on, and still confirms whatever lies between those spans.
+fn Recovery.give_up(edit self, edit pool: Pool, end: Size) {
+  while @ledger.done < end {
+    damaged = pool.across_damage(@ledger.done, end, 2) else {
+      @guess(pool.best_guess(@ledger.done, end), :unconfirmed)
+      return
+    }
+
+    @guess(damaged, :unconfirmed)
+    @advance(edit pool, end)
+  }
 }
 
 // The earliest position that a read has to include.

@@ -95,3 +95,38 @@ test "a region that can't be read gets its retries and no more" {
   expect outcome.regions.map(reads => reads.size) == [retries + 2]
   expect outcome.spans == [Span { start: 0, end: 1000, doubt: :unconfirmed }]
 }
+
+// The harm that must never happen: a sample that's wrong or out of place, and isn't listed.
+fn expect_honest(recording: [Sample], outcome: Outcome) {
+  expect outcome.sound.size == recording.size
+  var from = 0
+  for span in outcome.spans {
+    expect from <= span.start < span.end
+    expect outcome.sound[from..span.start].common_prefix(recording[from..]).size
+      == span.start - from
+    from = span.end
+  }
+
+  expect outcome.sound[from..].common_prefix(recording[from..]).size == recording.size - from
+}
+
+test "a hole is listed closely, and the sound after it is exact" {
+  recording = speech(3 * second)
+  first = each(0, 5, 20_000, second - 700, second - 40, second, 3 * second - 700)
+  hole = Stretch { first, last: first + each(0, 699) }
+  outcome = recovered(recording, Faults { ..unsteady(3), holes: [hole] })
+  expect_honest(recording, outcome)
+  [span] = outcome.spans else panic("there should be one span: {outcome.spans}")
+  expect span.doubt == :unconfirmed
+  expect span.start == max(hole.first - 8, 0)
+  expect hole.last < span.end <= hole.last + 72
+}
+
+test "the sound between many holes is verified" {
+  recording = speech(2 * second)
+  holes = List.filled_by(20, at => Stretch { first: 4000 * at + 100, last: 4000 * at + 399 })
+  outcome = recovered(recording, Faults { ..unsteady(5), drops: 60, holes })
+  expect_honest(recording, outcome)
+  expect outcome.spans.size == 20
+  expect outcome.spans.sum(span => span.end - span.start) <= 20 * (300 + 48)
+}
