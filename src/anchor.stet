@@ -37,6 +37,15 @@ pub fn Anchor.at(sound: [Sample], start: Int, position: Int) -> Anchor? {
   Anchor { position, piece }
 }
 
+// Returns the first anchor in `sound` that's in `from..end`.
+pub fn Anchor.first_in(sound: [Sample], start: Int, from: Int, end: Int) -> Anchor? {
+  for position in from..end by anchor_samples {
+    if Anchor.at(sound, start, position) is some(anchor) { return anchor }
+  }
+
+  none
+}
+
 // Returns the last anchor in `sound` that's at `earliest` or later.
 pub fn Anchor.last_in(sound: [Sample], start: Int, earliest: Int) -> Anchor? {
   var position = start + sound.size - anchor_samples - clear_radius

@@ -1,5 +1,5 @@
 // The reads of one region, and what they agree on.
-import ./anchor { Anchor, anchor_samples, find_near, search_radius }
+import ./anchor { Anchor, anchor_samples, clear_radius, find_near, search_radius }
 import ./drive { Sample }
 import ./fresh { Reading }
 import ./ledger { Aligned }
@@ -107,6 +107,32 @@ fn Pool.is_sure_of(self, piece: [Sample], position: Int, quorum: Int) -> Bool {
   })
 
   places.count(place => place == position) >= quorum and places.all(place => place <= position)
+}
+
+// For starting again with no anchor: returns the first piece in `from..end` of the newest read that
+// could be one. That read is taken to have landed where it was asked to.
+pub fn Pool.first_feature(self, from: Int, end: Int) -> Anchor? {
+  newest = try @unaligned.last()
+  Anchor.first_in(newest.samples, newest.asked_start, from, end)
+}
+
+// A hidden error or a drop can look like a feature, so another read has to hold it too, along with
+// all the sound that shows it doesn't repeat.
+pub fn Pool.bears_out(self, feature: Anchor) -> Bool {
+  newest = @unaligned.last() else return false
+  surroundings = surroundings_of(feature, newest, newest.asked_start)
+  @unaligned.any(other => {
+    other.serial != newest.serial
+      and start_of(other, feature) is some(start)
+      and surroundings_of(feature, other, start) == surroundings
+  })
+}
+
+fn surroundings_of(anchor: Anchor, reading: Reading, start: Int) -> [Sample] {
+  from reading
+
+  at = anchor.position - start
+  reading.samples[at - clear_radius..at + anchor_samples + clear_radius]
 }
 
 // Returns the newest read's samples in `from..end`. That read was the slowest, so it's likely the

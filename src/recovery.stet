@@ -1,6 +1,6 @@
 // Works through the disc a region at a time, rereading each until its samples are agreed on or its
 // retries are spent. Only one region's reads are held at once.
-import ./anchor { Anchor, anchor_samples, clear_radius }
+import ./anchor { Anchor, anchor_samples, clear_radius, search_radius }
 import ./drive { Drive, Sample, Speed, sector_samples, sectors_per_second, top_speed }
 import ./fresh { Reader }
 import ./ledger { Doubt, Ledger, Span }
@@ -10,8 +10,16 @@ const region_samples = sectors_per_second * sector_samples
 
 // A read covers this many extra sectors before and after what it's for. Wherever it lands, that
 // leaves room to search for an anchor, and to choose one for the next region.
-const lead_sectors = 3
+const lead_sectors = 4
 const overhang_sectors = 6
+
+// Reads reach back this far to their anchor, across silence or damage. Any further, and the anchor
+// is given up, which bounds both the window and how often a region is passed over.
+const max_bridge = 4 * region_samples
+
+// A drop within silence or damage leaves no trace, so two reads that drop as many there would agree
+// on all that follows. A bridge that's longer than this needs a third read.
+const long_bridge = 8 * sector_samples
 
 // Each retry of a region is one step slower, and each region that needs none is one step faster.
 const speeds: [Speed; 5] = [top_speed, 8, 4, 2, 1]
@@ -26,7 +34,7 @@ pub type Recovery {
   ledger: Ledger,
   slowness: Size = 0,          // A position in `speeds`.
   context: List<Sample> = [],  // The last few samples that went into the ledger.
-  anchor: Anchor? = none,      // Until there's one, reads begin at the start of the disc.
+  anchor: Anchor? = none,      // There's none at the start of the disc, or after it's given up.
   // Anchors are chosen from this unbroken run of agreed sound. It may reach a little further than
   // the ledger does, since reads go on past their region.
   known: List<Sample> = [],
@@ -45,6 +53,11 @@ pub fn Recovery.next_region(edit self) -> Progress? {
   claim Reader.read.calls.size <= old @retries + 2
 
   if @ledger.done >= @length { return none }
+  if @is_anchor_too_far() {
+    @anchor = none
+    @ledger.lose_position()
+  }
+
   @recover_until(min((@ledger.done + 1).round_up(region_samples), @length))
   Progress { sound: @ledger.take_sound(), spans: @ledger.take_spans(@ledger.done == @length) }
 }
@@ -52,14 +65,15 @@ pub fn Recovery.next_region(edit self) -> Progress? {
 fn Recovery.recover_until(edit self, end: Size) {
   var pool = Pool()
   for attempt in 0..@retries + 2 {
-    is_retry = attempt >= 2
+    is_retry = attempt >= @quorum()
     if is_retry { @slowness = min(@slowness + 1, speeds.size - 1) }
 
-    first_sector = max(@reach_back() / sector_samples - lead_sectors, 0)
+    first_sector = max((@ledger.done - @bridge()) / sector_samples - lead_sectors, 0)
     sectors = end.ceil_div(sector_samples) + overhang_sectors - first_sector
     reading = @reader.read(first_sector, sectors, speeds[@slowness]) else continue
     pool.add(reading, @anchor)
-    @advance(edit pool, end)
+    if @is_lost() { @seek_anchor(edit pool, end) }
+    if not @is_lost() { @advance(edit pool, end) }
 
     if @ledger.done >= end {
       if not is_retry { @slowness = max(@slowness - 1, 0) }
@@ -72,8 +86,9 @@ fn Recovery.recover_until(edit self, end: Size) {
 
 // Lists what the reads never agreed on, and still confirms whatever lies between those spans.
 fn Recovery.give_up(edit self, edit pool: Pool, end: Size) {
+  if @is_lost() { @seek_anchor_past_damage(edit pool, end) }
   while @ledger.done < end {
-    damaged = pool.across_damage(@ledger.done, end, 2) else {
+    damaged = pool.across_damage(@ledger.done, end, @quorum()) else {
       @guess(pool.best_guess(@ledger.done, end), :unconfirmed)
       return
     }
@@ -83,8 +98,54 @@ fn Recovery.give_up(edit self, edit pool: Pool, end: Size) {
   }
 }
 
-// The earliest position that a read has to include.
-fn Recovery.reach_back(self) -> Int { min(@anchor?.position else 0, @ledger.done) }
+fn Recovery.is_lost(self) -> Bool { @anchor is none and @ledger.is_adrift }
+
+// How far back a read has to begin, to include its anchor or else the start of the disc.
+fn Recovery.bridge(self) -> Int {
+  if @is_lost() { 0 } else { max(@ledger.done - (@anchor?.position else 0), 0) }
+}
+
+// Giving up the anchor leaves a seam, which mustn't fall in the first sound after a silence. So
+// it's kept for one more region unless the reads agreed well past this point, and still found no
+// other.
+fn Recovery.is_anchor_too_far(self) -> Bool {
+  is_clear_ahead =
+    @known_start + @known.size >= @ledger.done + search_radius + clear_radius + anchor_samples
+  @bridge() > if is_clear_ahead { max_bridge } else { max_bridge + region_samples }
+}
+
+// How many reads have to agree.
+fn Recovery.quorum(self) -> Int {
+  if @bridge() > long_bridge { 3 } else { 2 }
+}
+
+// Starts again at the region's first feature, once two reads hold it. If there's none, rereading
+// can't help. The search runs past the region, or sound could fall between this read and the next.
+fn Recovery.seek_anchor(edit self, edit pool: Pool, end: Size) {
+  feature = pool.first_feature(@ledger.done, end + search_radius) else {
+    @guess(pool.best_guess(@ledger.done, end), :unanchored)
+    return
+  }
+
+  if pool.bears_out(feature) { @start_again(edit pool, feature, :unanchored) }
+}
+
+fn Recovery.seek_anchor_past_damage(edit self, edit pool: Pool, end: Size) {
+  for from in @ledger.done..end by sector_samples {
+    feature = pool.first_feature(from, min(from + sector_samples, end)) else continue
+    if pool.bears_out(feature) {
+      @start_again(edit pool, feature, :unconfirmed)
+      @advance(edit pool, end)
+      return
+    }
+  }
+}
+
+fn Recovery.start_again(edit self, edit pool: Pool, take anchor: Anchor, doubt: Doubt) {
+  @guess(pool.best_guess(@ledger.done, min(anchor.position + anchor_samples, @length)), doubt)
+  pool.realign(anchor)
+  @anchor = anchor
+}
 
 // Confirms all that the pool agrees on, up to `end`, and moves the anchor along behind.
 fn Recovery.advance(edit self, edit pool: Pool, end: Size) {
@@ -103,7 +164,7 @@ fn Recovery.advance(edit self, edit pool: Pool, end: Size) {
 // Returns false if the reads don't agree on the next sample.
 fn Recovery.confirm_next(edit self, pool: Pool, end: Size) -> Bool {
   from = @ledger.done
-  agreement = pool.agreement(from, @context, 2) else return false
+  agreement = pool.agreement(from, @context, @quorum()) else return false
   @ledger.confirm(agreement.first, agreement.second, min(agreement.end, end))
   @add_context(agreement.first.between(from, @ledger.done))
   @known.truncate(from - @known_start)

@@ -96,6 +96,18 @@ test "a region that can't be read gets its retries and no more" {
   expect outcome.spans == [Span { start: 0, end: 1000, doubt: :unconfirmed }]
 }
 
+// Returns how much later than on the disc the span's samples are, if they're all there unchanged.
+fn shift_of(recording: [Sample], outcome: Outcome, span: Span) -> Int? {
+  padded = silence(588) + recording + silence(588)
+  for shift in -588..=588 {
+    if padded[588 + span.start - shift..].starts_with(outcome.sound[span.start..span.end]) {
+      return shift
+    }
+  }
+
+  none
+}
+
 // The harm that must never happen: a sample that's wrong or out of place, and isn't listed.
 fn expect_honest(recording: [Sample], outcome: Outcome) {
   expect outcome.sound.size == recording.size
@@ -104,6 +116,10 @@ fn expect_honest(recording: [Sample], outcome: Outcome) {
     expect from <= span.start < span.end
     expect outcome.sound[from..span.start].common_prefix(recording[from..]).size
       == span.start - from
+    if span.doubt == :shifted {
+      expect shift_of(recording, outcome, span) is some(shift) and shift.abs() <= 256
+    }
+
     from = span.end
   }
 
@@ -129,4 +145,50 @@ test "the sound between many holes is verified" {
   expect_honest(recording, outcome)
   expect outcome.spans.size == 20
   expect outcome.spans.sum(span => span.end - span.start) <= 20 * (300 + 48)
+}
+
+test "four seconds of silence or tone are bridged, by three reads at top speed" {
+  middle = if each(true, false) { silence(4 * second) } else { tone(4 * second, 441) }
+  recording = speech(each(0, 100, second - 100)) + middle + speech(second, 2)
+  expect_perfect(recording, unsteady(11))
+  expect recovered(recording, Faults {}).regions[3].map(request => request.speed) == [24, 24, 24]
+}
+
+test "after a longer one, none of the sound is lost, but it's listed as shifted" {
+  onset = 7 * second + each(-600, -100, 0, 100, 300, 20_000)
+  middle = if each(true, false) { silence(onset - 5000) } else { tone(onset - 5000, 441) }
+  recording = speech(5000) + middle + speech(10_000, 2)
+  outcome = recovered(recording, unsteady(u64(onset)))
+  expect_honest(recording, outcome)
+
+  [gap, rest] = outcome.spans else panic("there should be two spans: {outcome.spans}")
+  expect gap.doubt == :unanchored and gap.end == rest.start
+  expect gap.start == 5 * second or gap.start == 6 * second  // A fault can put off giving up.
+  expect rest.doubt == :shifted and rest.end == recording.size
+  shift = try shift_of(recording, outcome, rest)
+  expect outcome.sound[onset + shift..].starts_with(recording[onset..onset + 9000])
+}
+
+test "sound that begins just as the anchor would be given up is still exact" {
+  expect_perfect(
+    speech(5000) + silence(5 * second - 5000 + each(-100, 0, 600)) + speech(9000, 2),
+    unsteady(1),
+  )
+}
+
+test "a long silence isn't retried, and no read grows with it" {
+  outcome = recovered(silence(9 * second), Faults { memory: 100, jitter: 256 })
+  expect outcome.sound == silence(9 * second)
+  expect outcome.spans == [Span { start: 5 * second, end: 9 * second, doubt: :unanchored }]
+  expect outcome.regions.map(reads => reads.size) == [2, 3, 3, 3, 3, 1, 1, 1, 1]
+  expect outcome.regions.all(reads => reads.all(request => request.sectors <= 5 * 75 + 11))
+}
+
+test "the sound after a very long hole is found again" {
+  recording = speech(8 * second)
+  hole = Stretch { first: 5000, last: 6 * second + 20_000 }
+  outcome = recovered(recording, Faults { ..unsteady(2), holes: [hole] }, 4)
+  expect_honest(recording, outcome)
+  expect outcome.spans.map(span => span.doubt) == [:unconfirmed, :shifted]
+  expect outcome.spans[1].start < hole.last + 2500
 }
