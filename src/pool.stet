@@ -47,9 +47,16 @@ pub fn Pool.realign(edit self, anchor: Anchor) {
   @aligned.sort_by(each_read => each_read.reading.serial)
 }
 
-// Finds the longest stretch from `position` on that `quorum` reads agree on. They must also hold
-// `context`, the samples just before it, which shows that they haven't slipped since their anchor.
-pub fn Pool.agreement(self, position: Int, context: [Sample], quorum: Int) -> Agreement? {
+// Finds the longest stretch from `position` to at most `limit` that `quorum` reads agree on. They
+// must also hold `context`, the samples just before it, which shows that they haven't slipped since
+// their anchor.
+pub fn Pool.agreement(
+  self,
+  position: Int,
+  limit: Int,
+  context: [Sample],
+  quorum: Int,
+) -> Agreement? {
   from self
   require quorum >= 2
 
@@ -59,13 +66,14 @@ pub fn Pool.agreement(self, position: Int, context: [Sample], quorum: Int) -> Ag
   var best: Agreement? = none
   for first_at in in_step {
     first = @aligned[first_at]
+    ahead = first.from(position).first_items(limit - position + margin)
     var matches = List<(Int, Int)>()
     for at in in_step {
       invariant every pair in matches { @aligned[pair.1].reading.serial < first.reading.serial }
 
       other = @aligned[at]
       if other.reading.serial < first.reading.serial {
-        matches.push((first.from(position).common_prefix(other.from(position)).size, at))
+        matches.push((ahead.common_prefix(other.from(position)).size, at))
       }
     }
 

@@ -26,26 +26,27 @@ test "one read isn't an agreement, even if it's added twice" {
   var reader = new_reader(), pool = Pool()
   reading = reading_of(edit reader, sound)
   for _ in 0..2 { pool.add(reading, none) }
-  expect pool.agreement(0, [], 2) is none
+  expect pool.agreement(0, sound.size, [], 2) is none
 }
 
 test "the longest agreement wins, less its margin" {
   pool = pool_of([spoiled(900), spoiled(100), spoiled(500)])
-  expect pool.agreement(0, [], 2)?.end == 500 - margin
-  expect pool.agreement(0, [], 3)?.end == 100 - margin
-  expect pool.agreement(0, [], 4) is none
+  expect pool.agreement(0, sound.size, [], 2)?.end == 500 - margin
+  expect pool.agreement(0, sound.size, [], 3)?.end == 100 - margin
+  expect pool.agreement(0, sound.size, [], 4) is none
+  expect pool.agreement(0, 300, [], 2)?.end == 300
 }
 
 test "two reads that slipped by the same amount don't carry on the sound" {
   pool = pool_of([dropping(100, 7), dropping(200, 7)])
-  expect pool.agreement(300, sound[268..300], 2) is none
+  expect pool.agreement(300, sound.size, sound[268..300], 2) is none
 }
 
 test "a later anchor brings back a read that dropped samples" {
   var pool = pool_of([sound, dropping(100, 7)])
-  expect pool.agreement(3000, sound[2968..3000], 2) is none
+  expect pool.agreement(3000, sound.size, sound[2968..3000], 2) is none
   pool.realign(try Anchor.at(sound, 0, 1500))
-  expect pool.agreement(3000, sound[2968..3000], 2)?.end == sound.size - margin
+  expect pool.agreement(3000, sound.size, sound[2968..3000], 2)?.end == sound.size - margin
 }
 
 test "reads that landed in different places are joined by an anchor" {
@@ -54,10 +55,10 @@ test "reads that landed in different places are joined by an anchor" {
     pool.add(reading_of(edit reader, sound[landing..][..10 * 588], 1), none)
   }
 
-  expect pool.agreement(2000, [], 2) is none
+  expect pool.agreement(2000, sound.size, [], 2) is none
   expect pool.best_guess(2000, 2010) == sound[2031..2041]
   pool.realign(try Anchor.at(sound, 0, 1500))
-  expect pool.agreement(2000, [], 2)?.end == 11 * 588 - 200 - margin
+  expect pool.agreement(2000, sound.size, [], 2)?.end == 11 * 588 - 200 - margin
   expect pool.best_guess(2000, 2010) == sound[2000..2010]
 }
 

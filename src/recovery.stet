@@ -100,9 +100,12 @@ fn Recovery.give_up(edit self, edit pool: Pool, end: Size) {
 
 fn Recovery.is_lost(self) -> Bool { @anchor is none and @ledger.is_adrift }
 
-// How far back a read has to begin, to include its anchor or else the start of the disc.
+// The start of the disc serves as the first anchor.
+fn Recovery.anchor_position(self) -> Int { @anchor?.position else 0 }
+
+// How far back a read has to begin, to include its anchor.
 fn Recovery.bridge(self) -> Int {
-  if @is_lost() { 0 } else { max(@ledger.done - (@anchor?.position else 0), 0) }
+  if @is_lost() { 0 } else { max(@ledger.done - @anchor_position(), 0) }
 }
 
 // Giving up the anchor leaves a seam, which mustn't fall in the first sound after a silence. So
@@ -152,7 +155,7 @@ fn Recovery.advance(edit self, edit pool: Pool, end: Size) {
   loop {
     while @ledger.done < end and @confirm_next(pool, end) {}
 
-    earliest = (@anchor?.position else 0) + 1
+    earliest = @anchor_position() + 1
     newer = Anchor.last_in(@known, @known_start, earliest)
     @forget_known_before(@ledger.done - 3 * clear_radius)
     anchor = newer else return
@@ -164,7 +167,15 @@ fn Recovery.advance(edit self, edit pool: Pool, end: Size) {
 // Returns false if the reads don't agree on the next sample.
 fn Recovery.confirm_next(edit self, pool: Pool, end: Size) -> Bool {
   from = @ledger.done
-  agreement = pool.agreement(from, @context, @quorum()) else return false
+
+  // Two reads may only go as far as a short bridge. Then the anchor has to move, or a third agree.
+  limit = if @quorum() == 2 {
+    @anchor_position() + long_bridge + 1
+  } else {
+    end + overhang_sectors * sector_samples
+  }
+
+  agreement = pool.agreement(from, limit, @context, @quorum()) else return false
   @ledger.confirm(agreement.first, agreement.second, min(agreement.end, end))
   @add_context(agreement.first.between(from, @ledger.done))
   @known.truncate(from - @known_start)

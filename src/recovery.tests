@@ -180,7 +180,7 @@ test "a long silence isn't retried, and no read grows with it" {
   outcome = recovered(silence(9 * second), Faults { memory: 100, jitter: 256 })
   expect outcome.sound == silence(9 * second)
   expect outcome.spans == [Span { start: 5 * second, end: 9 * second, doubt: :unanchored }]
-  expect outcome.regions.map(reads => reads.size) == [2, 3, 3, 3, 3, 1, 1, 1, 1]
+  expect outcome.regions.map(reads => reads.size) == [3, 3, 3, 3, 3, 1, 1, 1, 1]
   expect outcome.regions.all(reads => reads.all(request => request.sectors <= 5 * 75 + 11))
 }
 
@@ -191,4 +191,28 @@ test "the sound after a very long hole is found again" {
   expect_honest(recording, outcome)
   expect outcome.spans.map(span => span.doubt) == [:unconfirmed, :shifted]
   expect outcome.spans[1].start < hole.last + 2500
+}
+
+// Drops the same 50 samples from the next two reads of the recording.
+type SameDrop { at: Size, left: Int = 2 }
+
+SameDrop is Drive {
+  forward length, clock
+
+  fn read(edit self, first_sector: Size, sectors: Size, speed: Speed) -> Drive.read {
+    if first_sector > 0 or @left == 0 { return Drive.read(first_sector, sectors, speed) }
+    @left -= 1
+    :sound(whole) = Drive.read(0, sectors + 1, speed) else panic("the disc is readable")
+    :sound(whole[..@at] + whole[@at + 50..sectors * 588 + 50])
+  }
+}
+
+test "two reads that drop the same amount within a pause don't shorten it" {
+  recording = speech(5000) + silence(9000) + speech(9000, 2)
+  with Drive = drive_with(recording, Faults {}) {
+    var recovery = Recovery.start(16)
+    progress = with Drive = SameDrop { at: 9000 } { recovery.next_region() }
+    expect progress?.spans == []
+    expect progress?.sound.common_prefix(recording).size == recording.size
+  }
 }
