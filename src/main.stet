@@ -4,48 +4,90 @@
 import cli
 import io
 import ./disc { DiscError }
-import ./drive { Drive, DriveError, sector_samples, sectors_per_second }
-import ./simulator { Faults, Simulator }
+import ./drive { Drive, DriveError }
+import ./fresh { MemoryTooLarge }
+import ./recovery { Recovery, Retries }
+import ./report { Tally }
+import ./simulator { Faults, Jitter, Rate, Simulator, Stretch }
 
-// Recovers the sound on DISC, a file of raw CD audio, through a simulated drive.
-data Options { disc: cli.File, folder: cli.File }
+// Recovers the sound on DISC, a file of raw CD audio, through a simulated drive. Saves it as
+// FOLDER/sound.raw, and lists every sample that isn't verified in FOLDER/doubts.txt.
+data Options {
+  disc: cli.File,
+  folder: cli.File,
+  retries: Retries = 16,     // extra reads allowed for each second of sound
+  memory: Size = 256,        // sectors that the drive remembers
+  jitter: Jitter = 100,      // samples by which a read may land off position
+  drops: Rate = 3,           // times a minute that the drive drops samples
+  errors: Rate = 3,          // hidden errors in a minute
+  scratches: List<Stretch>,  // samples that are hard to read unless slowly
+  holes: List<Stretch>,      // samples that can't be read at all
+  seed: u64 = 0,             // chooses where the drive's faults fall
+}
 
-Options is cli.Cli { disc as "DISC", folder as "FOLDER" }
+Options is cli.Cli {
+  disc as "DISC",
+  folder as "FOLDER",
+  scratches as "--scratch FIRST-LAST",
+  holes as "--hole FIRST-LAST"
+}
 
-type AlreadyRecovered {}
-
-fn copy_disc(add_sound: fn([u8]) fails io.Error) {
-  region_samples = sectors_per_second * sector_samples
-  for start in 0..Drive.length() by region_samples {
-    samples = drive.request(start / sector_samples, sectors_per_second, drive.top_speed)
-    add_sound(drive.to_bytes(samples.first_items(Drive.length() - start)))
+fn Options.faults(self) -> Faults {
+  Faults {
+    seed: @seed,
+    memory: @memory,
+    jitter: @jitter,
+    drops: @drops,
+    errors: @errors,
+    scratches: @scratches,
+    holes: @holes,
   }
 }
 
-fn recover(folder: Path) {
+table Refusal       | message: LogLine {
+  already_recovered | "that folder already holds a recovery"
+  would_harm_disc   | "the list of doubts would overwrite the disc"
+}
+
+fn recover(options: Options) -> Tally {
+  folder = options.folder.path()
   sound_path: Path = "{folder}/sound.raw"
+  doubts_path: Path = "{folder}/doubts.txt"
   io.make_folders(folder)
   _lock = io.lock("{folder}/")
-  if io.exists(sound_path) { fail AlreadyRecovered {} }
-  io.save_with(sound_path, add_sound => copy_disc(add_sound))
+  if io.exists(sound_path) { fail Refusal.already_recovered }
+  if io.is_same_file(options.disc.path(), doubts_path) { fail Refusal.would_harm_disc }
+
+  var recovery = Recovery.start(options.retries), tally = Tally()
+
+  // The list is saved first, so whatever goes wrong, there's never a sound file without its list.
+  io.save_with(sound_path, add_sound => io.save_with(doubts_path, add_doubt => {
+    while recovery.next_region() is some(progress) {
+      add_sound(drive.to_bytes(progress.sound))
+      for span in progress.spans { add_doubt(report.line(span)) }
+      tally.add(progress)
+    }
+  }))
+
+  Console.print(report.summary(tally, recovery.reader, Drive.clock()))
+  tally
 }
 
-fn run(options: Options) {
-  with Drive = Simulator(disc.open(options.disc.path()), Faults {}) {
-    recover(options.folder.path())
-  }
+fn run(options: Options) -> Tally {
+  with Drive = Simulator(disc.open(options.disc.path()), options.faults()) { recover(options) }
 }
 
 fn main() -> u8 {
   options = cli.read<Options>("reread") catch e { return cli.report(e) }
-  run(options) catch e {
+  tally = run(options) catch e {
     return match e {
-      AlreadyRecovered(_) => io.report(2, "reread: {options.folder} already holds a recovery")
+      Refusal(refusal) => io.report(2, "reread: {refusal.message}")
+      MemoryTooLarge(_) => io.report(2, "reread: the drive's memory is too large to empty")
       DiscError(error) => io.report(2, "reread: {error.message}")
       DriveError(error) => io.report(2, "reread: {error.message}")
       io.Error(error) => io.report(2, "reread: {error}")
     }
   }
 
-  0
+  if tally.spans == 0 { 0 } else { 1 }
 }

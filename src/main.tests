@@ -1,5 +1,8 @@
 // These tests run the real main on a simulated machine.
-import server/scenarios { CommandResult, read_file_bytes, run_command, write_file }
+import server/scenarios {
+  CommandResult, check_all_or_nothing, check_concurrent, read_file, read_file_bytes, run_command,
+  write_file,
+}
 import ./sounds { speech }
 
 fn with_disc(contents: [u8], scene: fn()) {
@@ -15,6 +18,7 @@ test "a disc of any length is recovered whole" with scenarios {
   with_disc(contents, () => {
     expect run_command("disc out").exit_code == 0
     expect read_file_bytes("out/sound.raw") == contents
+    expect read_file("out/doubts.txt") == ""
   })
 }
 
@@ -22,7 +26,7 @@ test "an earlier recovery is never overwritten" with scenarios {
   with_disc("abcd", () => {
     _ = run_command("disc out")
     write_file("other", "efgh")
-    expect run_command("other out") == refusal("out already holds a recovery")
+    expect run_command("other out") == refusal("that folder already holds a recovery")
     expect read_file_bytes("out/sound.raw") == "abcd".bytes
   })
 }
@@ -32,4 +36,53 @@ test "what isn't a disc is refused" with scenarios {
     expect run_command("disc out") == refusal("the disc's size isn't a multiple of 4 bytes")
     expect run_command("lost out") == refusal("\"lost\": no such file or folder")
   })
+}
+
+test "holes are listed and counted, and the exit code says so" with scenarios {
+  with_disc(drive.to_bytes(speech(60_000)), () => {
+    result =
+      run_command("disc out --memory 40 --hole 1000-1999 --hole 44000-44999 --scratch 50000-52000")
+    expect result.exit_code == 1
+    expect read_file("out/doubts.txt")
+      == "992-2031 unconfirmed 0:00.022\n43992-45035 unconfirmed 0:00.997\n"
+    lines = result.stdout.lines()
+    expect lines[0] == "drive memory: 40 sectors"
+    expect lines[1].starts_with("reads: 36, in 0:")
+    expect lines[2..] == ["verified: 57916 of 60000 samples", "doubtful: 2084, in 2 spans"]
+  })
+}
+
+test "the disc is never overwritten" with scenarios {
+  scenarios.run(main, autostart: false, files: [("out/doubts.txt", "abcd")], () => {
+    expect run_command("out/doubts.txt out")
+      == refusal("the list of doubts would overwrite the disc")
+    expect read_file("out/doubts.txt") == "abcd"
+  })
+}
+
+test "a drive that can't be made to read afresh recovers nothing" with scenarios {
+  with_disc("abcd", () => {
+    expect run_command("disc out --memory 7000")
+      == refusal("the drive's memory is too large to empty")
+    expect read_file_bytes("out/sound.raw") is none
+  })
+}
+
+test "a wrong option is refused" with scenarios {
+  option =
+    each("--retries 0", "--retries 65", "--jitter 257", "--drops 4501", "--hole 9-8", "--hole 9")
+  with_disc("abcd", () => {
+    result = run_command("disc out {option}")
+    expect result.exit_code == 2 and result.stderr.contains(option.cut(' ').0)
+  })
+}
+
+test "two runs into one folder take turns" with scenarios {
+  with_disc("abcd", () => check_concurrent("disc out --memory 1", "disc out --memory 1 --hole 0-0"))
+}
+
+test "whatever fails, the sound is saved whole or not at all" with scenarios {
+  with_disc("abcd", () => check_all_or_nothing("disc out --memory 1", ignored_files: [
+    "out/doubts.txt",
+  ]))
 }

@@ -20,6 +20,21 @@ pub type Rate = Int where 0 <= it <= sectors_per_minute
 // The samples from `first` to `last`, including both.
 pub data Stretch { first: Size, last: Size } where first <= last
 
+Stretch is Shown {
+  fn text(self) -> Text { "{@first}-{@last}" }
+}
+
+pub Stretch is FromText {
+  misfit = "must be two sample positions in order, as in 44100-45000"
+
+  fn read(text: Str) -> Stretch? {
+    (before, after) = text.cut('-')
+    first = try Size.of(try before.parse_digits(10))
+    last = try Size.of(try (try after).parse_digits(10))
+    if first <= last { Stretch { first, last } } else { none }
+  }
+}
+
 pub data Faults {
   seed: u64 = 0,
   memory: Size = 0,  // The drive remembers this many of the sectors that it sent last.
