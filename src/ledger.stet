@@ -20,6 +20,11 @@ pub fn Aligned.between(self, from: Int, end: Int) -> [Sample] {
   @reading.samples[from - @start..end - @start]
 }
 
+// Returns false, too, if the read doesn't reach that far.
+pub fn Aligned.holds(self, piece: [Sample], position: Int) -> Bool {
+  @reading.samples.slice(position - @start, position - @start + piece.size) == piece
+}
+
 pub type Ledger {
   pub readonly done: Size = 0,  // How many samples have been recovered.
   // Once the exact position has been lost, nothing on the disc can give it back.

@@ -47,9 +47,8 @@ pub fn Pool.realign(edit self, anchor: Anchor) {
   @aligned.sort_by(each_read => each_read.reading.serial)
 }
 
-// Finds the longest stretch from `position` to at most `limit` that `quorum` reads agree on. They
-// must also hold `context`, the samples just before it, which shows that they haven't slipped since
-// their anchor.
+// Finds the longest stretch from `position` to at most `limit` that `quorum` reads agree on.
+// `context` is what has been recovered from the anchor up to `position`.
 pub fn Pool.agreement(
   self,
   position: Int,
@@ -60,15 +59,40 @@ pub fn Pool.agreement(
   from self
   require quorum >= 2
 
-  in_step = List
-    .filled_by(@aligned.size, at => at)
-    .filter(at => @aligned[at].between(position - context.size, position) == context)
+  in_step = @indexes_where(candidate => is_in_step(candidate, position, context))
+  if @longest_agreement(in_step, position, limit, quorum) is some(found) { return found }
+
+  // Reads that may have slipped still count if they go on to agree on a piece whose place is sure.
+  recent = context.last_items(anchor_samples)
+  rejoined = @indexes_where(candidate => candidate.holds(recent, position - recent.size))
+  agreed = try @longest_agreement(rejoined, position, limit, quorum)
+  for at in position..=agreed.end - anchor_samples by anchor_samples {
+    piece = agreed.first.between(at, at + anchor_samples)
+    if is_feature(agreed.first, at) and @is_sure_of(piece, at, quorum) { return agreed }
+  }
+
+  none
+}
+
+fn Pool.indexes_where(self, is_wanted: fn(Aligned) -> Bool) -> List<Int> {
+  List.filled_by(@aligned.size, at => at).filter(at => is_wanted(@aligned[at]))
+}
+
+fn Pool.longest_agreement(
+  self,
+  among: [Int],
+  position: Int,
+  limit: Int,
+  quorum: Int,
+) -> Agreement? {
+  from self
+
   var best: Agreement? = none
-  for first_at in in_step {
+  for first_at in among {
     first = @aligned[first_at]
     ahead = first.from(position).first_items(limit - position + margin)
     var matches = List<(Int, Int)>()
-    for at in in_step {
+    for at in among {
       invariant every pair in matches { @aligned[pair.1].reading.serial < first.reading.serial }
 
       other = @aligned[at]
@@ -89,12 +113,40 @@ pub fn Pool.agreement(
   best
 }
 
+// A read that differs from the context may have dropped samples, and so slipped. Matching silence
+// or repeating sound doesn't show that it's back in step, but matching a piece that it holds just
+// once does.
+fn is_in_step(candidate: Aligned, position: Int, context: [Sample]) -> Bool {
+  matched = candidate.between(position - context.size, position).common_suffix(context).size
+  if matched == context.size { return true }
+  if matched < anchor_samples { return false }
+
+  for next in position - matched..position by anchor_samples {
+    if is_feature(candidate, min(next, position - anchor_samples)) { return true }
+  }
+
+  false
+}
+
+// Whether the read's piece at `position` is unlike any other near it.
+fn is_feature(holder: Aligned, position: Int) -> Bool {
+  place_of(holder.between(position, position + anchor_samples), holder, position) is not none
+}
+
+// Returns the position at which a read holds the piece, if there's just one near `expected`.
+fn place_of(piece: [Sample], holder: Aligned, expected: Int) -> Int? {
+  holder.start
+    + try find_near(piece, holder.reading.samples, expected - holder.start, search_radius)
+}
+
 // Finds where the reads agree again after damage. Returns one read's samples from `from` to the end
 // of the first piece that they agree on, which is then the context for going on.
 pub fn Pool.across_damage(self, from: Int, end: Int, quorum: Int) -> [Sample]? {
   for position in from..=end - anchor_samples by resume_step {
     for candidate in reverse @aligned {
       piece = candidate.between(position, position + anchor_samples)
+      if @aligned.count(other => other.holds(piece, position)) < quorum { continue }
+      if not is_feature(candidate, position) { break }
       if @is_sure_of(piece, position, quorum) {
         return candidate.between(from, position + anchor_samples)
       }
@@ -108,12 +160,7 @@ pub fn Pool.across_damage(self, from: Int, end: Int, quorum: Int) -> [Sample]? {
 // drop as many. But a drop only ever brings sound earlier. So a piece is only trusted if no read
 // has it later.
 fn Pool.is_sure_of(self, piece: [Sample], position: Int, quorum: Int) -> Bool {
-  if @aligned.count(other => other.from(position).starts_with(piece)) < quorum { return false }
-
-  places = @aligned.filter_map(other => {
-    other.start + try find_near(piece, other.reading.samples, position - other.start, search_radius)
-  })
-
+  places = @aligned.filter_map(other => place_of(piece, other, position))
   places.count(place => place == position) >= quorum and places.all(place => place <= position)
 }
 

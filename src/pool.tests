@@ -78,3 +78,15 @@ test "silence isn't the far side of a hole" {
   reads = [speech(588, 2) + silence(6 * 588), speech(588, 3) + silence(6 * 588)]
   expect pool_of(reads).across_damage(0, 3000, 2) is none
 }
+
+test "reads that slipped in silence can't rejoin on it, and outvote a click" {
+  pool = pool_of([800, 900, 1000].map(at => silence(at) + [1] + silence(1763 - at)))
+  expect pool.agreement(950, 1700, silence(950), 2) is none
+}
+
+test "a read that had an error in silence counts again for the sound after it" {
+  clean = silence(1000) + speech(764)
+  pool = pool_of([clean, [u32(1)][..] + clean[1..]])
+  expect pool.agreement(500, 900, silence(500), 2) is none
+  expect pool.agreement(500, 1700, silence(500), 2)?.end == 1700
+}

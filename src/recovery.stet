@@ -33,7 +33,7 @@ pub type Recovery {
   pub readonly reader: Reader,
   ledger: Ledger,
   slowness: Size = 0,          // A position in `speeds`.
-  context: List<Sample> = [],  // The last few samples that went into the ledger.
+  context: List<Sample> = [],  // What has gone into the ledger, from the anchor on.
   anchor: Anchor? = none,      // There's none at the start of the disc, or after it's given up.
   // Anchors are chosen from this unbroken run of agreed sound. It may reach a little further than
   // the ledger does, since reads go on past their region.
@@ -145,9 +145,10 @@ fn Recovery.seek_anchor_past_damage(edit self, edit pool: Pool, end: Size) {
 }
 
 fn Recovery.start_again(edit self, edit pool: Pool, take anchor: Anchor, doubt: Doubt) {
-  @guess(pool.best_guess(@ledger.done, min(anchor.position + anchor_samples, @length)), doubt)
+  before = pool.best_guess(@ledger.done, min(anchor.position + anchor_samples, @length))
   pool.realign(anchor)
   @anchor = anchor
+  @guess(before, doubt)
 }
 
 // Confirms all that the pool agrees on, up to `end`, and moves the anchor along behind.
@@ -159,8 +160,16 @@ fn Recovery.advance(edit self, edit pool: Pool, end: Size) {
     newer = Anchor.last_in(@known, @known_start, earliest)
     @forget_known_before(@ledger.done - 3 * clear_radius)
     anchor = newer else return
+
+    // The anchor may lie past the region. The context starts with it, so it's confirmed first.
+    anchor_end = anchor.position + anchor_samples
+    while @ledger.done < min(anchor_end, @length)
+      and @confirm_next(pool, min(anchor_end, @length)) {}
+    if @ledger.done < anchor_end { return }
+
     if @ledger.done < end { pool.realign(anchor) }
     @anchor = anchor
+    @trim_context()
   }
 }
 
@@ -177,7 +186,7 @@ fn Recovery.confirm_next(edit self, pool: Pool, end: Size) -> Bool {
 
   agreement = pool.agreement(from, limit, @context, @quorum()) else return false
   @ledger.confirm(agreement.first, agreement.second, min(agreement.end, end))
-  @add_context(agreement.first.between(from, @ledger.done))
+  @context.extend(agreement.first.between(from, @ledger.done))
   @known.truncate(from - @known_start)
   @known.extend(agreement.first.between(from, agreement.end))
   true
@@ -185,15 +194,13 @@ fn Recovery.confirm_next(edit self, pool: Pool, end: Size) -> Bool {
 
 fn Recovery.guess(edit self, samples: [Sample], doubt: Doubt) {
   @ledger.guess(samples, doubt)
-  @add_context(samples)
+  @context.extend(samples)
+  @trim_context()
   @known.clear()
   @known_start = @ledger.done
 }
 
-fn Recovery.add_context(edit self, samples: [Sample]) {
-  @context.extend(samples.last_items(anchor_samples))
-  @context.remove_range(0, max(@context.size - anchor_samples, 0))
-}
+fn Recovery.trim_context(edit self) { @context.remove_range(0, @context.size - @bridge()) }
 
 fn Recovery.forget_known_before(edit self, position: Int) {
   if position <= @known_start { return }

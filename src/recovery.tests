@@ -1,7 +1,8 @@
+import random
 import system { FakeDisk }
 import ./bench { drive_with }
 import ./simulator { Faults, Stretch }
-import ./sounds { silence, speech, tone }
+import ./sounds { clicks, hiss, silence, speech, tone }
 
 with Fs, Disk, FileInfo, FileControl = FakeDisk.new()
 
@@ -96,10 +97,11 @@ test "a region that can't be read gets its retries and no more" {
   expect outcome.spans == [Span { start: 0, end: 1000, doubt: :unconfirmed }]
 }
 
-// Returns how much later than on the disc the span's samples are, if they're all there unchanged.
+// Returns how much later than on the disc the span's samples are, if they're all there unchanged,
+// and no further off than a read can land.
 fn shift_of(recording: [Sample], outcome: Outcome, span: Span) -> Int? {
   padded = silence(588) + recording + silence(588)
-  for shift in -588..=588 {
+  for shift in -256..=256 {
     if padded[588 + span.start - shift..].starts_with(outcome.sound[span.start..span.end]) {
       return shift
     }
@@ -116,9 +118,7 @@ fn expect_honest(recording: [Sample], outcome: Outcome) {
     expect from <= span.start < span.end
     expect outcome.sound[from..span.start].common_prefix(recording[from..]).size
       == span.start - from
-    if span.doubt == :shifted {
-      expect shift_of(recording, outcome, span) is some(shift) and shift.abs() <= 256
-    }
+    if span.doubt == :shifted { expect shift_of(recording, outcome, span) is not none }
 
     from = span.end
   }
@@ -158,7 +158,7 @@ test "after a longer one, none of the sound is lost, but it's listed as shifted"
   onset = 7 * second + each(-600, -100, 0, 100, 300, 20_000)
   middle = if each(true, false) { silence(onset - 5000) } else { tone(onset - 5000, 441) }
   recording = speech(5000) + middle + speech(10_000, 2)
-  outcome = recovered(recording, unsteady(u64(onset)))
+  outcome = recovered(recording, unsteady(u64(onset)), 64)
   expect_honest(recording, outcome)
 
   [gap, rest] = outcome.spans else panic("there should be two spans: {outcome.spans}")
@@ -215,4 +215,58 @@ test "two reads that drop the same amount within a pause don't shorten it" {
     expect progress?.spans == []
     expect progress?.sound.common_prefix(recording).size == recording.size
   }
+}
+
+// Lengths of every order of size, from one sample to several seconds.
+fn any_length(edit rng: random.Rng) -> Size { 1 + rng.below(1 << rng.between(4, 18)) }
+
+fn any_recording(edit rng: random.Rng) -> List<Sample> {
+  var recording = List<Sample>()
+  for _ in 0..rng.between(1, 8) {
+    length = any_length(edit rng)
+    recording.extend(match rng.below(5) {
+      0 => speech(length, rng.next())
+      1 => hiss(length, rng.next())
+      2 => clicks(length, rng.next())
+      3 => tone(length, rng.between(2, 1500))
+      else => silence(length)
+    })
+  }
+
+  recording
+}
+
+fn any_damage(edit rng: random.Rng, disc_length: Size) -> List<Stretch> {
+  List.filled_by(rng.below(3), _ => {
+    first = rng.below(disc_length)
+    Stretch { first, last: first + any_length(edit rng) }
+  })
+}
+
+fn expect_any_disc_is_honest(seed: u64) {
+  var rng = random.new(seed)
+  recording = any_recording(edit rng)
+  retries = rng.between(1, 20)
+  faults = Faults {
+    seed,
+    memory: rng.below(120),
+    jitter: rng.between(0, 256),
+    drops: rng.below(16),
+    errors: rng.below(200),
+    scratches: any_damage(edit rng, recording.size),
+    holes: any_damage(edit rng, recording.size),
+  }
+
+  outcome = recovered(recording, faults, retries)
+  expect_honest(recording, outcome)
+  expect outcome.regions.size <= recording.size.ceil_div(second)
+  expect outcome.regions.all(reads => reads.size <= retries + 2)
+  expect outcome.regions.all(reads => reads.all(request => request.sectors <= 6 * 75 + 11))
+}
+
+// The seeds are fixed, since a drive that's random will once in a great while make the same mistake
+// twice, and no program could tell.
+test "on any disc, every sample that's wrong is listed, and the reads are bounded" {
+  set_time_limit(120s)
+  expect_any_disc_is_honest(u64(each(0..300)))
 }

@@ -14,3 +14,15 @@ pub fn tone(length: Size, period: Size) -> List<Sample> {
   cycle = speech(period, 99)
   List.filled_by(length, at => cycle[at % period])
 }
+
+// A quiet room in mono, where neighboring samples are often equal.
+pub fn hiss(length: Size, seed: u64) -> List<Sample> {
+  var rng = random.new(seed)
+  List.filled_by(length, _ => u32(rng.below(3) * 0x1_0001))
+}
+
+// Silence with the same click here and there.
+pub fn clicks(length: Size, seed: u64) -> List<Sample> {
+  var rng = random.new(seed)
+  List.filled_by(length, _ => u32(Int(rng.below(1500) == 0)))
+}
