@@ -172,15 +172,20 @@ pub fn Pool.first_feature(self, from: Int, end: Int) -> Anchor? {
 }
 
 // A hidden error or a drop can look like a feature, so another read has to hold it too, along with
-// all the sound that shows it doesn't repeat.
-pub fn Pool.bears_out(self, feature: Anchor) -> Bool {
-  newest = @unaligned.last() else return false
+// all the sound that shows it doesn't repeat. A drop before it would bring it early, so the anchor
+// goes where the later of the two reads has it.
+pub fn Pool.bear_out(self, feature: Anchor) -> Anchor? {
+  newest = try @unaligned.last()
   surroundings = surroundings_of(feature, newest, newest.asked_start)
-  @unaligned.any(other => {
-    other.serial != newest.serial
-      and start_of(other, feature) is some(start)
-      and surroundings_of(feature, other, start) == surroundings
-  })
+  for other in @unaligned {
+    start = start_of(other, feature) else continue
+    if other.serial != newest.serial and surroundings_of(feature, other, start) == surroundings {
+      position = feature.position + max(other.asked_start - start, 0)
+      return Anchor.at(surroundings, position - clear_radius, position)
+    }
+  }
+
+  none
 }
 
 fn surroundings_of(anchor: Anchor, reading: Reading, start: Int) -> [Sample] {

@@ -130,14 +130,14 @@ fn Recovery.seek_anchor(edit self, edit pool: Pool, end: Size) {
     return
   }
 
-  if pool.bears_out(feature) { @start_again(edit pool, feature, :unanchored) }
+  if pool.bear_out(feature) is some(anchor) { @start_again(edit pool, anchor, :unanchored) }
 }
 
 fn Recovery.seek_anchor_past_damage(edit self, edit pool: Pool, end: Size) {
   for from in @ledger.done..end by sector_samples {
     feature = pool.first_feature(from, min(from + sector_samples, end)) else continue
-    if pool.bears_out(feature) {
-      @start_again(edit pool, feature, :unconfirmed)
+    if pool.bear_out(feature) is some(anchor) {
+      @start_again(edit pool, anchor, :unconfirmed)
       @advance(edit pool, end)
       return
     }
@@ -145,8 +145,8 @@ fn Recovery.seek_anchor_past_damage(edit self, edit pool: Pool, end: Size) {
 }
 
 fn Recovery.start_again(edit self, edit pool: Pool, take anchor: Anchor, doubt: Doubt) {
-  before = pool.best_guess(@ledger.done, min(anchor.position + anchor_samples, @length))
   pool.realign(anchor)
+  before = pool.best_guess(@ledger.done, min(anchor.position + anchor_samples, @length))
   @anchor = anchor
   @guess(before, doubt)
 }

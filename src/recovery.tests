@@ -270,3 +270,7 @@ test "on any disc, every sample that's wrong is listed, and the reads are bounde
   set_time_limit(120s)
   expect_any_disc_is_honest(u64(each(0..300)))
 }
+
+test "a drop just before starting again doesn't add to the shift" {
+  expect_any_disc_is_honest(11_292)
+}
