@@ -69,6 +69,8 @@ pub fn Reader.read(edit self, first_sector: Size, sectors: Size, speed: Speed) -
 
 // Returns none if the answer came sooner than that much of the disc can pass under the laser.
 fn physical_read(first_sector: Size, sectors: Size, speed: Speed) -> List<Sample>? {
+  claim Drive.read.calls.size <= 1
+
   started = Drive.clock()
   samples = drive.request(first_sector, sectors, speed)
   if Drive.clock() - started < sectors * 1s / (sectors_per_second * speed) { return none }

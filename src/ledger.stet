@@ -75,7 +75,11 @@ pub fn Ledger.guess(edit self, samples: [Sample], reason: Doubt) {
   @done += samples.size
 }
 
-pub fn Ledger.lose_position(edit self) { @is_adrift = true }
+pub fn Ledger.lose_position(edit self) {
+  claim identical(self, Ledger { ..old self, is_adrift: true })
+
+  @is_adrift = true
+}
 
 fn list_span(edit spans: List<Span>, start: Size, end: Size, doubt: Doubt) {
   if start == end { return }
@@ -87,14 +91,14 @@ fn list_span(edit spans: List<Span>, start: Size, end: Size, doubt: Doubt) {
 }
 
 pub fn Ledger.take_sound(edit self) -> List<Sample> {
-  claim result == old @sound and @sound.is_empty()
+  claim result == old @sound and identical(self, Ledger { ..old self, sound: [] })
 
   replace(edit @sound, [])
 }
 
 // Takes out the spans, apart from one that may yet grow.
 pub fn Ledger.take_spans(edit self, is_finished: Bool) -> List<Span> {
-  claim result + @spans == old @spans
+  claim result + @spans == old @spans and identical(self, Ledger { ..old self, spans: @spans })
   claim @spans.size <= if is_finished { 0 } else { 1 }
 
   may_grow = not is_finished and @spans.last()?.end == @done

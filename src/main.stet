@@ -50,6 +50,8 @@ table Refusal       | message: LogLine {
 }
 
 fn recover(options: Options) -> Tally {
+  claim before io.save_with(_, _, _) { last io.exists returned false }
+
   folder = options.folder.path()
   sound_path: Path = "{folder}/sound.raw"
   doubts_path: Path = "{folder}/doubts.txt"

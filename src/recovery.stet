@@ -51,6 +51,7 @@ pub fn Recovery.start(retries: Retries) -> Recovery {
 // Recovers the next region, or returns none after the last.
 pub fn Recovery.next_region(edit self) -> Progress? {
   claim Reader.read.calls.size <= old @retries + 2
+  claim never uses Drive except [Reader.read]
 
   if @ledger.done >= @length { return none }
   if @is_anchor_too_far() {
