@@ -1,7 +1,7 @@
 import random
 import system { FakeDisk }
 import ./bench { drive_with }
-import ./simulator { Faults, Stretch }
+import ./simulator { Faults, Jitter, Rate, Stretch }
 import ./sounds { clicks, hiss, silence, speech, tone }
 
 with Fs, Disk, FileInfo, FileControl = FakeDisk.new()
@@ -259,6 +259,10 @@ fn expect_any_disc_is_honest(seed: u64) {
 
   outcome = recovered(recording, faults, retries)
   expect_honest(recording, outcome)
+  expect_bounded(recording, outcome, retries)
+}
+
+fn expect_bounded(recording: [Sample], outcome: Outcome, retries: Retries) {
   expect outcome.regions.size <= recording.size.ceil_div(second)
   expect outcome.regions.all(reads => reads.size <= retries + 2)
   expect outcome.regions.all(reads => reads.all(request => request.sectors <= 6 * 75 + 11))
@@ -273,4 +277,20 @@ test "on any disc, every sample that's wrong is listed, and the reads are bounde
 
 test "a drop just before starting again doesn't add to the shift" {
   expect_any_disc_is_honest(11_292)
+}
+
+test "however bad the drive, the whole length comes out within the bounds" (
+  seed: u64,
+  jitter: Jitter,
+  drops: Rate,
+  errors: Rate,
+) {
+  set_time_limit(120s)
+  var rng = random.new(seed)
+  recording = any_recording(edit rng)
+  retries = rng.between(1, 6)
+  holes = any_damage(edit rng, recording.size)
+  outcome = recovered(recording, Faults { seed, jitter, drops, errors, holes }, retries)
+  expect outcome.sound.size == recording.size
+  expect_bounded(recording, outcome, retries)
 }

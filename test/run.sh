@@ -3,5 +3,20 @@
 set -eu
 
 head -c 1764000 /dev/urandom > disc.raw
-"$PROGRAM" disc.raw clean
-cmp disc.raw clean/sound.raw
+
+"$PROGRAM" disc.raw scratched --scratch 100000-120000
+cmp disc.raw scratched/sound.raw
+test ! -s scratched/doubts.txt
+
+code=0
+"$PROGRAM" disc.raw holed --hole 300000-300999 || code=$?
+test "$code" = 1
+test "$(wc -l < holed/doubts.txt)" -eq 1
+
+# The bytes that differ from the disc must all be within the span that's listed.
+IFS='- ' read -r first last reason _ < holed/doubts.txt
+test "$reason" = unconfirmed
+test "$first" -ge 299900
+test "$last" -le 301100
+cmp -n $((first * 4)) disc.raw holed/sound.raw
+cmp -i $((last * 4 + 4)) disc.raw holed/sound.raw
