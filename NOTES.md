@@ -3,7 +3,8 @@
 ## Open questions about the spec
 - **What is a sample worth if its place on the disc can't be known?** After a long silence, two
   reads can agree on the sound while nothing tells exactly where it lies. We took the cautious
-  reading: such sound is recovered, but it's listed and isn't called verified.
+  reading: such sound is recovered, but it's listed and isn't called verified. So a disc that
+  opens with more than five seconds of digital silence has all its sound listed as `shifted`.
 - **What does the drive promise?** The spec invents it and gives no figures, so we chose them.
   README.md has them.
 
@@ -12,6 +13,23 @@
 2. An answer from the drive's memory never counts as a read.
 3. Silence, or repeating sound that fits in several places, is never used to line reads up.
 4. Every sample that isn't verified is listed, at its exact position, and no other sample is.
-5. No region of an aging disc is read more often than the retries allow.
+5. No region of an aging disc is retried more often than was allowed.
 6. Only a small window of the recording is held at once, however long it is.
 7. Neither the disc nor an earlier recovery is ever overwritten.
+
+## Other rules
+- A region is one second. Its reads reach back to the last anchor, so a silent or damaged second is
+  also passed over by the reads for as many as five that follow.
+- Three reads have to agree across more than about a tenth of a second with no anchor.
+- The last anchor is given up after four to six seconds with no new one. All later sound is listed.
+- `shifted` sound is off by at most the jitter, unless both reads that began it had dropped samples.
+  If it's late, that many samples are cut from the end of the recording.
+- After the anchor is given up, sound stays `unconfirmed` until two reads agree on some 2,400
+  samples in a row, which they seldom do inside a scratch.
+- A span is a little wider than its damage: 8 samples before, and usually 32 to 40 after. Damage
+  within silence or repeating sound is listed until the next distinct sound.
+- If a region had no fresh read at all, it's filled with silence and listed as `unconfirmed`.
+- A drive that remembers more than 6,675 sectors is refused, since the lead-out can't empty it.
+- A folder that already has a `sound.raw` is refused, and two runs into one folder take turns.
+- `doubts.txt` is saved before `sound.raw`. A run that's stopped between them leaves just the list,
+  and the next run replaces it.
