@@ -93,8 +93,6 @@ fn Pool.longest_agreement(
     ahead = first.from(position).first_items(limit - position + margin)
     var matches = List<(Int, Int)>()
     for at in among {
-      invariant every pair in matches { @aligned[pair.1].reading.serial < first.reading.serial }
-
       other = @aligned[at]
       if other.reading.serial < first.reading.serial {
         matches.push((ahead.common_prefix(other.from(position)).size, at))
