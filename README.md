@@ -48,7 +48,7 @@ reads, and the drive's clock, which is simulated, so nothing waits.
 3. It takes one second at a time. Each retry is slower, and after `--retries` of them it lists what's
    left and goes on (src/recovery.stet, src/ledger.stet).
 
-A full disc of 80 minutes takes about 3 seconds and under 15 MB. Memory doesn't grow with the disc.
+A full disc of 80 minutes takes about 5 seconds and under 15 MB. Memory doesn't grow with the disc.
 
 ## What's proved, and what's only tested
 Proved:
@@ -57,7 +57,7 @@ Proved:
 - Each read that counts is a request of its own, made after a flush of the measured size.
 - Nothing becomes an anchor if it occurs again within 1,176 samples of the sound that it's taken
   from. The search finds a piece exactly when it occurs just once within reach.
-- At most `--retries` + 2 reads are made for each second that's recovered.
+- At most `--retries` + 2 reads are made for a region, apart from flushes.
 - Nothing is saved unless a check for an earlier recovery has found none.
 
 Only tested:
@@ -65,7 +65,8 @@ Only tested:
 - That reads are lined up rightly, so that unlisted samples are the disc's own. This is tried on 300
   generated discs of speech-like noise, hiss, clicks, tones and silence, with scratches and holes.
 - That the files say what the record does, and that the disc is never overwritten.
-- That the drive slows down for damage, and that no read is much longer than six seconds.
+- That there is at most one region for each second, that the drive slows down for damage, and that
+  no read is much longer than six seconds.
 
 Indexes and sums are checked at run time. Agreement is evidence and not certainty: if separate
 reads make exactly the same mistake, it passes. That grows likelier as `--drops` gets very high.
