@@ -47,6 +47,7 @@ fn remembers(sectors: Size) -> Bool {
 // Empties the drive's memory and reads. Returns none if the answer came from its memory anyway.
 pub fn Reader.read(edit self, first_sector: Size, sectors: Size, speed: Speed) -> Reading? {
   claim before physical_read(_, _, _) { flush(old @memory) returned _ }
+  claim never uses Drive except [flush, physical_read]
   claim physical_read.calls.size <= 1
   claim if succeeds and result is some(reading) {
     last physical_read returned answer and answer == reading.samples
@@ -67,9 +68,23 @@ pub fn Reader.read(edit self, first_sector: Size, sectors: Size, speed: Speed) -
   Reading { serial: @reads, asked_start: first_sector * sector_samples, samples }
 }
 
-// Returns none if the answer came sooner than that much of the disc can pass under the laser.
+// Returns none if the answer came sooner than that much of the disc can pass under the laser. The
+// time of a seek can hide a few sectors from memory, so this doesn't replace the flush.
 fn physical_read(first_sector: Size, sectors: Size, speed: Speed) -> List<Sample>? {
   claim Drive.read.calls.size <= 1
+  claim if succeeds and result is some(samples) {
+    last Drive.read(first_sector, sectors, speed) returned :sound(answer) and answer == samples
+  }
+
+  // The request is all that's timed, and its time alone decides whether the answer counts.
+  claim before Drive.read(_, _, _) { Drive.clock.calls.size == 1 }
+  claim before Drive.clock() { Drive.read.calls.size == Drive.clock.calls.size }
+  claim if succeeds {
+    Drive.clock.calls.size == 2
+      and Drive.clock.calls[0].result is some(asked)
+      and Drive.clock.calls[1].result is some(answered)
+      and (result is not none) == can_pass_laser(sectors, speed, (answered - asked).micros())
+  }
 
   started = Drive.clock()
   samples = drive.request(first_sector, sectors, speed)
@@ -77,13 +92,29 @@ fn physical_read(first_sector: Size, sectors: Size, speed: Speed) -> List<Sample
   samples
 }
 
+// The clock counts whole microseconds, so the true time may be up to one more.
+spec fn can_pass_laser(sectors: Int, speed: Int, micros: Int) -> Bool {
+  (micros + 1) * sectors_per_second * speed > sectors * 1_000_000
+}
+
 // Reads the last `sectors` of the lead-out, a second at a time.
 fn flush(sectors: Size) {
+  claim if succeeds { sectors_requested() == sectors }
+
+  // Each request begins where the one before ended, so no sector is counted twice.
+  claim before Drive.read(first, _, _) {
+    last Drive.length returned length
+      and first
+        == length.ceil_div(sector_samples) + drive.lead_out_sectors - sectors + sectors_requested()
+  }
+
   end = lead_out_end()
   for first in end - sectors..end by sectors_per_second {
     _ = drive.request(first, min(end - first, sectors_per_second), top_speed)
   }
 }
+
+spec fn sectors_requested() -> Int { Drive.read.calls.sum(call => call.args.sectors) }
 
 fn lead_out_end() -> Int {
   Drive.length().ceil_div(sector_samples) + drive.lead_out_sectors

@@ -217,6 +217,24 @@ test "two reads that drop the same amount within a pause don't shorten it" {
   }
 }
 
+// Every answer seems to take no time, as one from memory does.
+type StoppedClock {}
+
+StoppedClock is Drive {
+  forward length, read
+
+  fn clock(self) -> Duration { 0s }
+}
+
+test "answers from memory verify nothing, however well they agree" {
+  with Drive = drive_with(speech(1000), Faults {}) {
+    var recovery = Recovery.start(2)
+    progress = with Drive = StoppedClock {} { recovery.next_region() }
+    expect progress?.sound == silence(1000)
+    expect progress?.spans == [Span { start: 0, end: 1000, doubt: :unconfirmed }]
+  }
+}
+
 // Lengths of every order of size, from one sample to several seconds.
 fn any_length(edit rng: random.Rng) -> Size { 1 + rng.below(1 << rng.between(4, 18)) }
 
