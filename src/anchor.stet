@@ -33,7 +33,7 @@ pub fn Anchor.at(sound: [Sample], start: Int, position: Int) -> Anchor? {
   at = position - start
   if at < clear_radius or at + anchor_samples + clear_radius > sound.size { return none }
   piece = sound[at..at + anchor_samples]
-  _ = try find_near(piece, sound, at, clear_radius)
+  if find_near(piece, sound, at, clear_radius) is not :once(_) { return none }
   Anchor { position, piece }
 }
 
@@ -59,36 +59,36 @@ pub fn Anchor.last_in(sound: [Sample], start: Int, earliest: Int) -> Anchor? {
 
 // Returns the position at which a read really begins, given the one that it was asked for.
 pub fn Anchor.align(self, samples: [Sample], asked_start: Int) -> Int? {
-  @position - try find_near(@piece, samples, @position - asked_start, search_radius)
+  :once(at) = find_near(@piece, samples, @position - asked_start, search_radius) else return none
+  @position - at
 }
 
-// Returns where `piece` occurs within `radius` of `expected`, if it occurs there exactly once.
+pub type Found = nowhere | once(Int) | repeatedly
+
+// Looks for `piece` within `radius` of `expected`.
 //
 // A rolling checksum, the sum of the samples under the piece, rules most places out in one step.
 // The samples decide wherever it matches, so a collision only costs time.
-pub fn find_near(piece: [Sample], sound: [Sample], expected: Int, radius: Size) -> Int? {
+pub fn find_near(piece: [Sample], sound: [Sample], expected: Int, radius: Size) -> Found {
   require piece.size == anchor_samples
-  claim if result is some(found) { expected - radius <= found <= expected + radius }
-  claim if result is some(found) {
-    every at in expected - radius..=expected + radius {
+  claim if result is :once(found) { expected - radius <= found <= expected + radius }
+  claim match result {
+    :nowhere => every at in expected - radius..=expected + radius {
+      not occurs_at(piece, sound, at)
+    }
+    :once(found) => every at in expected - radius..=expected + radius {
       occurs_at(piece, sound, at) == (at == found)
     }
-  }
-
-  // A piece that occurs just once is always found.
-  claim if result is none {
-    every at in expected - radius..=expected + radius {
-      if occurs_at(piece, sound, at) {
-        any other in expected - radius..=expected + radius {
-          other != at and occurs_at(piece, sound, other)
-        }
+    :repeatedly => any at in expected - radius..=expected + radius {
+      occurs_at(piece, sound, at) and any other in expected - radius..=expected + radius {
+        other != at and occurs_at(piece, sound, other)
       }
     }
   }
 
   first = max(expected - radius, 0)
   last = min(expected + radius, sound.size - anchor_samples)
-  if first > last { return none }
+  if first > last { return :nowhere }
 
   wanted = checksum(piece)
   var rolling = checksum(sound[first..first + anchor_samples - 1])
@@ -102,7 +102,7 @@ pub fn find_near(piece: [Sample], sound: [Sample], expected: Int, radius: Size) 
     if rolling == wanted and sound[at..at + anchor_samples] == piece {
       if found is some(earlier) {
         prove occurs_at(piece, sound, earlier) and occurs_at(piece, sound, at)
-        return none
+        return :repeatedly
       }
 
       found = at
@@ -111,7 +111,7 @@ pub fn find_near(piece: [Sample], sound: [Sample], expected: Int, radius: Size) 
     rolling -= sound[at]
   }
 
-  found
+  if found is some(at) { :once(at) } else { :nowhere }
 }
 
 fn checksum(samples: [Sample]) -> Int {

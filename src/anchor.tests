@@ -39,5 +39,9 @@ test "the rolling search matches a plain one" (clicks: List<u8>, from: u8, near:
   places = List
     .filled_by(257, at => at)
     .filter(at => (at - near).abs() <= radius and sound[at..at + anchor_samples] == piece)
-  expect find_near(piece, sound, near, radius) == if places.size == 1 { places[0] } else { none }
+  expect find_near(piece, sound, near, radius) == match places {
+    [] => :nowhere
+    [only] => :once(only)
+    else => :repeatedly
+  }
 }

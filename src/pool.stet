@@ -1,5 +1,5 @@
 // The reads of one region, and what they agree on.
-import ./anchor { Anchor, anchor_samples, clear_radius, find_near, search_radius }
+import ./anchor { Anchor, Found, anchor_samples, clear_radius, find_near, search_radius }
 import ./drive { Sample }
 import ./fresh { Reading }
 import ./ledger { Aligned }
@@ -59,16 +59,21 @@ pub fn Pool.agreement(
   from self
   require quorum >= 2
 
-  in_step = @indexes_where(candidate => is_in_step(candidate, position, context))
+  // The context usually ends in a feature, which saves looking for one on behalf of each read.
+  recent = context.last_items(anchor_samples)
+  rejoined = @indexes_where(candidate => candidate.holds(recent, position - recent.size))
+  if recent.size == anchor_samples and @is_feature(recent, position - anchor_samples) {
+    return @longest_agreement(rejoined, position, limit, quorum)
+  }
+
+  in_step = @indexes_where(candidate => @is_in_step(candidate, position, context))
   if @longest_agreement(in_step, position, limit, quorum) is some(found) { return found }
 
   // Reads that may have slipped still count if they go on to agree on a piece whose place is sure.
-  recent = context.last_items(anchor_samples)
-  rejoined = @indexes_where(candidate => candidate.holds(recent, position - recent.size))
   agreed = try @longest_agreement(rejoined, position, limit, quorum)
   for at in position..=agreed.end - anchor_samples by anchor_samples {
     piece = agreed.first.between(at, at + anchor_samples)
-    if is_feature(agreed.first, at) and @is_sure_of(piece, at, quorum) { return agreed }
+    if @is_feature(piece, at) and @is_sure_of(piece, at, quorum) { return agreed }
   }
 
   none
@@ -112,29 +117,33 @@ fn Pool.longest_agreement(
 }
 
 // A read that differs from the context may have dropped samples, and so slipped. Matching silence
-// or repeating sound doesn't show that it's back in step, but matching a piece that it holds just
-// once does.
-fn is_in_step(candidate: Aligned, position: Int, context: [Sample]) -> Bool {
+// or repeating sound doesn't show that it's back in step, but matching a feature does.
+fn Pool.is_in_step(self, candidate: Aligned, position: Int, context: [Sample]) -> Bool {
   matched = candidate.between(position - context.size, position).common_suffix(context).size
   if matched == context.size { return true }
   if matched < anchor_samples { return false }
 
   for next in position - matched..position by anchor_samples {
-    if is_feature(candidate, min(next, position - anchor_samples)) { return true }
+    at = min(next, position - anchor_samples)
+    if @is_feature(candidate.between(at, at + anchor_samples), at) { return true }
   }
 
   false
 }
 
-// Whether the read's piece at `position` is unlike any other near it.
-fn is_feature(holder: Aligned, position: Int) -> Bool {
-  place_of(holder.between(position, position + anchor_samples), holder, position) is not none
+// Whether the piece is unlike any other near `position`. Damage can hide its repeats from some
+// reads, so all of them are asked.
+fn Pool.is_feature(self, piece: [Sample], position: Int) -> Bool {
+  @aligned.all(holder => look_for(piece, holder, position) is not :repeatedly)
+}
+
+fn look_for(piece: [Sample], holder: Aligned, expected: Int) -> Found {
+  find_near(piece, holder.reading.samples, expected - holder.start, search_radius)
 }
 
 // Returns the position at which a read holds the piece, if there's just one near `expected`.
 fn place_of(piece: [Sample], holder: Aligned, expected: Int) -> Int? {
-  holder.start
-    + try find_near(piece, holder.reading.samples, expected - holder.start, search_radius)
+  if look_for(piece, holder, expected) is :once(at) { holder.start + at } else { none }
 }
 
 // Finds where the reads agree again after damage. Returns one read's samples from `from` to the end
@@ -144,7 +153,7 @@ pub fn Pool.across_damage(self, from: Int, end: Int, quorum: Int) -> [Sample]? {
     for candidate in reverse @aligned {
       piece = candidate.between(position, position + anchor_samples)
       if @aligned.count(other => other.holds(piece, position)) < quorum { continue }
-      if not is_feature(candidate, position) { break }
+      if not @is_feature(piece, position) { break }
       if @is_sure_of(piece, position, quorum) {
         return candidate.between(from, position + anchor_samples)
       }

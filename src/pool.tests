@@ -1,6 +1,6 @@
 import system { FakeDisk }
 import ./bench { new_reader, reading_of }
-import ./sounds { silence, speech }
+import ./sounds { silence, speech, tone }
 
 with Fs, Disk, FileInfo, FileControl = FakeDisk.new()
 
@@ -89,4 +89,33 @@ test "a read that had an error in silence counts again for the sound after it" {
   pool = pool_of([clean, [u32(1)][..] + clean[1..]])
   expect pool.agreement(500, 900, silence(500), 2) is none
   expect pool.agreement(500, 1700, silence(500), 2)?.end == 1700
+}
+
+// A tone of period 400, in a read where damage has spoiled all but 1000..1100.
+fn glimpse(seed: u64) -> List<Sample> {
+  speech(1000, seed) + tone(1100, 400)[1000..] + speech(1252, seed + 10)
+}
+
+test "a piece isn't the far side of a hole if any read shows that it repeats" {
+  reads = [glimpse(2), glimpse(3)]
+  expect pool_of(reads).across_damage(0, 1500, 2)?.size == 1032
+  expect pool_of([tone(2352, 400)][..] + reads).across_damage(0, 1500, 2) is none
+}
+
+test "nor does such a piece bring back reads that may have slipped" {
+  // The piece is either in the context, or in what the reads go on to agree on.
+  position = each(1040, 1090)
+  context = tone(position, 400)
+  reads = [glimpse(2), glimpse(3)]
+  expect pool_of(reads).agreement(position, 1500, context, 2)?.end == 1100 - margin
+
+  var witness = tone(2352, 400)
+  witness[position] ^= 1  // It shows the repeats, but takes no part in the agreement.
+  expect pool_of([witness][..] + reads).agreement(position, 1500, context, 2) is none
+}
+
+test "a read that has the far side both earlier and later still counts against it" {
+  recording = speech(1000) + tone(2528, 620)
+  slipped = [2, 3].map(seed => speech(1700, u64(seed)) + recording[1740..] + silence(40))
+  expect pool_of([recording][..] + slipped).across_damage(1696, 3000, 2) is none
 }

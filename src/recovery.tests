@@ -147,6 +147,16 @@ test "the sound between many holes is verified" {
   expect outcome.spans.sum(span => span.end - span.start) <= 20 * (300 + 48)
 }
 
+// A scratch spoils some of a tone's repeats, which makes the others look distinct in that read.
+test "a scratch in a tone is listed until the tone ends" {
+  recording = speech(5000) + tone(20_000, each(300, 441, 580)) + speech(9000, 2)
+  scratches = [Stretch { first: 8000, last: 20_000 }]
+  outcome = recovered(recording, Faults { seed: u64(each(0..4)), jitter: 100, scratches })
+  expect_honest(recording, outcome)
+  [span] = outcome.spans else panic("there should be one span: {outcome.spans}")
+  expect 25_000 < span.end <= 25_040
+}
+
 test "four seconds of silence or tone are bridged, by three reads at top speed" {
   middle = if each(true, false) { silence(4 * second) } else { tone(4 * second, 441) }
   recording = speech(each(0, 100, second - 100)) + middle + speech(second, 2)
