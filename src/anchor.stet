@@ -13,22 +13,38 @@ pub const clear_radius = 2 * search_radius
 
 // A piece of sound that allows only one alignment. Only `Anchor.at` can make one.
 pub type Anchor { pub readonly position: Int, pub readonly piece: List<Sample> }
+  claim @piece.size == anchor_samples
 
 pub spec fn occurs_at(piece: [Sample], sound: [Sample], at: Int) -> Bool {
   0 <= at and at + piece.size <= sound.size and sound[at..at + piece.size] == piece
 }
 
+// The piece is at `at`, and nowhere else within `radius` of `around`.
+pub spec fn occurs_only_at(
+  piece: [Sample],
+  sound: [Sample],
+  at: Int,
+  around: Int,
+  radius: Int,
+) -> Bool {
+  around - radius <= at <= around + radius
+    and occurs_at(piece, sound, at)
+    and every other in around - radius..=around + radius {
+      if occurs_at(piece, sound, other) { other == at }
+    }
+}
+
+// All the sound within `clear_radius` of the anchor is known, and doesn't repeat it.
+spec fn Anchor.is_in(self, sound: [Sample], start: Int) -> Bool {
+  at = @position - start
+  clear_radius <= at <= sound.size - anchor_samples - clear_radius
+    and occurs_only_at(@piece, sound, at, at, clear_radius)
+}
+
 // Makes an anchor of the piece at `position`, unless it repeats nearby or too little around it is
 // known to tell. `sound` begins at the position `start`.
 pub fn Anchor.at(sound: [Sample], start: Int, position: Int) -> Anchor? {
-  claim if result is some(anchor) {
-    anchor.position == position
-      and anchor.piece.size == anchor_samples
-      and clear_radius <= position - start <= sound.size - anchor_samples - clear_radius
-      and every shift in -clear_radius..=clear_radius {
-        occurs_at(anchor.piece, sound, position - start + shift) == (shift == 0)
-      }
-  }
+  claim if result is some(anchor) { anchor.position == position and anchor.is_in(sound, start) }
 
   at = position - start
   if at < clear_radius or at + anchor_samples + clear_radius > sound.size { return none }
@@ -39,6 +55,8 @@ pub fn Anchor.at(sound: [Sample], start: Int, position: Int) -> Anchor? {
 
 // Returns the first anchor in `sound` that's in `from..end`.
 pub fn Anchor.first_in(sound: [Sample], start: Int, from: Int, end: Int) -> Anchor? {
+  claim if result is some(anchor) { from <= anchor.position < end and anchor.is_in(sound, start) }
+
   for position in from..end by anchor_samples {
     if Anchor.at(sound, start, position) is some(anchor) { return anchor }
   }
@@ -48,6 +66,8 @@ pub fn Anchor.first_in(sound: [Sample], start: Int, from: Int, end: Int) -> Anch
 
 // Returns the last anchor in `sound` that's at `earliest` or later.
 pub fn Anchor.last_in(sound: [Sample], start: Int, earliest: Int) -> Anchor? {
+  claim if result is some(anchor) { earliest <= anchor.position and anchor.is_in(sound, start) }
+
   var position = start + sound.size - anchor_samples - clear_radius
   while position >= max(earliest, start + clear_radius) {
     if Anchor.at(sound, start, position) is some(anchor) { return anchor }
@@ -59,6 +79,10 @@ pub fn Anchor.last_in(sound: [Sample], start: Int, earliest: Int) -> Anchor? {
 
 // Returns the position at which a read really begins, given the one that it was asked for.
 pub fn Anchor.align(self, samples: [Sample], asked_start: Int) -> Int? {
+  claim if result is some(start) {
+    occurs_only_at(@piece, samples, @position - start, @position - asked_start, search_radius)
+  }
+
   :once(at) = find_near(@piece, samples, @position - asked_start, search_radius) else return none
   @position - at
 }

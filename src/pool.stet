@@ -3,6 +3,7 @@ import ./anchor { Anchor, Found, anchor_samples, clear_radius, find_near, search
 import ./drive { Sample }
 import ./fresh { Reading }
 import ./ledger { Aligned }
+import ./placement { follows, has_at, has_twice, is_anchored, is_distinct, is_surely_at }
 
 // Two misreadings can begin alike by chance, so the last few samples of an agreement don't count.
 const margin = 8
@@ -22,9 +23,21 @@ pub type Agreement {
 }
   claim @first.reading.serial != @second.reading.serial
 
+// Both reads reach from `from` to the agreement's end, and have the same samples there.
+spec fn both_hold(agreed: Agreement, from: Int) -> Bool {
+  start = agreed.first.start
+  samples = agreed.first.reading.samples
+  start <= from < agreed.end <= start + samples.size
+    and has_at(agreed.second, samples[from - start..agreed.end - start], from)
+}
+
 pub fn Pool.new() -> Pool { Pool {} }
 
 pub fn Pool.add(edit self, take reading: Reading, anchor: Anchor?) {
+  claim every holder in @aligned {
+    (old @aligned).has(holder) or is_anchored(holder.reading, holder.start, anchor)
+  }
+
   if start_of(reading, anchor) is some(start) {
     @aligned.push(Aligned { reading, start })
   } else {
@@ -33,12 +46,18 @@ pub fn Pool.add(edit self, take reading: Reading, anchor: Anchor?) {
 }
 
 fn start_of(reading: Reading, anchor: Anchor?) -> Int? {
+  claim if result is some(start) { is_anchored(reading, start, anchor) }
+
   if anchor is some(known) { return known.align(reading.samples, reading.asked_start) }
   if reading.asked_start == 0 { 0 } else { none }  // Only such a read is sure to land exactly.
 }
 
 // Lines the reads up again, which brings back those that dropped samples before this anchor.
 pub fn Pool.realign(edit self, anchor: Anchor) {
+  claim every holder in @aligned {
+    (old @aligned).has(holder) or is_anchored(holder.reading, holder.start, anchor)
+  }
+
   for edit each_read in @aligned {
     if start_of(each_read.reading, anchor) is some(start) { each_read.start = start }
   }
@@ -58,6 +77,21 @@ pub fn Pool.agreement(
 ) -> Agreement? {
   from self
   require quorum >= 2
+  claim if result is some(agreed) {
+    both_hold(agreed, position)
+      and agreed.end <= limit
+      and @aligned.has(agreed.first)
+      and @aligned.has(agreed.second)
+  }
+
+  // Silence or repeating sound is never all that shows the two reads to be in place.
+  claim if result is some(agreed) {
+    (follows(@aligned, agreed.first, position, context)
+        and follows(@aligned, agreed.second, position, context))
+      or any at in position..=agreed.end - anchor_samples {
+        is_surely_at(@aligned, agreed.first.between(at, at + anchor_samples), at, quorum)
+      }
+  }
 
   // The context usually ends in a feature, which saves looking for one on behalf of each read.
   recent = context.last_items(anchor_samples)
@@ -80,6 +114,8 @@ pub fn Pool.agreement(
 }
 
 fn Pool.indexes_where(self, is_wanted: fn(Aligned) -> Bool) -> List<Int> {
+  claim every at in result { 0 <= at < @aligned.size and is_wanted(@aligned[at]) }
+
   List.filled_by(@aligned.size, at => at).filter(at => is_wanted(@aligned[at]))
 }
 
@@ -91,13 +127,34 @@ fn Pool.longest_agreement(
   quorum: Int,
 ) -> Agreement? {
   from self
+  claim if result is some(agreed) {
+    both_hold(agreed, position)
+      and agreed.end <= limit
+      and @is_among(agreed.first, among)
+      and @is_among(agreed.second, among)
+  }
 
   var best: Agreement? = none
   for first_at in among {
+    invariant if best is some(agreed) {
+      both_hold(agreed, position)
+        and agreed.end <= limit
+        and @is_among(agreed.first, among)
+        and @is_among(agreed.second, among)
+    }
+
     first = @aligned[first_at]
     ahead = first.from(position).first_items(limit - position + margin)
     var matches = List<(Int, Int)>()
     for at in among {
+      invariant every (length, other_at) in matches {
+        among.has(other_at)
+          and 0 <= other_at < @aligned.size
+          and 0 <= length <= ahead.size
+          and @aligned[other_at].reading.serial < first.reading.serial
+          and has_at(@aligned[other_at], ahead[..length], position)
+      }
+
       other = @aligned[at]
       if other.reading.serial < first.reading.serial {
         matches.push((ahead.common_prefix(other.from(position)).size, at))
@@ -116,9 +173,15 @@ fn Pool.longest_agreement(
   best
 }
 
+spec fn Pool.is_among(self, holder: Aligned, indexes: [Int]) -> Bool {
+  any at in indexes { 0 <= at < @aligned.size and @aligned[at] == holder }
+}
+
 // A read that differs from the context may have dropped samples, and so slipped. Matching silence
 // or repeating sound doesn't show that it's back in step, but matching a feature does.
 fn Pool.is_in_step(self, candidate: Aligned, position: Int, context: [Sample]) -> Bool {
+  claim if result { follows(@aligned, candidate, position, context) }
+
   matched = candidate.between(position - context.size, position).common_suffix(context).size
   if matched == context.size { return true }
   if matched < anchor_samples { return false }
@@ -134,21 +197,40 @@ fn Pool.is_in_step(self, candidate: Aligned, position: Int, context: [Sample]) -
 // Whether the piece is unlike any other near `position`. Damage can hide its repeats from some
 // reads, so all of them are asked.
 fn Pool.is_feature(self, piece: [Sample], position: Int) -> Bool {
+  claim result == is_distinct(@aligned, piece, position)
+
   @aligned.all(holder => look_for(piece, holder, position) is not :repeatedly)
 }
 
 fn look_for(piece: [Sample], holder: Aligned, expected: Int) -> Found {
+  claim (result is :repeatedly) == has_twice(holder, piece, expected)
+
   find_near(piece, holder.reading.samples, expected - holder.start, search_radius)
 }
 
 // Returns the position at which a read holds the piece, if there's just one near `expected`.
 fn place_of(piece: [Sample], holder: Aligned, expected: Int) -> Int? {
+  claim every place in expected - search_radius..=expected + search_radius {
+    if has_at(holder, piece, place) and not has_twice(holder, piece, expected) { result == place }
+  }
+
   if look_for(piece, holder, expected) is :once(at) { holder.start + at } else { none }
 }
 
 // Finds where the reads agree again after damage. Returns one read's samples from `from` to the end
 // of the first piece that they agree on, which is then the context for going on.
 pub fn Pool.across_damage(self, from: Int, end: Int, quorum: Int) -> [Sample]? {
+  claim if result is some(samples) {
+    anchor_samples <= samples.size <= end - from
+      and (any holder in @aligned { has_at(holder, samples, from) })
+      and is_surely_at(
+        @aligned,
+        samples.last_items(anchor_samples),
+        from + samples.size - anchor_samples,
+        quorum,
+      )
+  }
+
   for position in from..=end - anchor_samples by resume_step {
     for candidate in reverse @aligned {
       piece = candidate.between(position, position + anchor_samples)
@@ -167,8 +249,14 @@ pub fn Pool.across_damage(self, from: Int, end: Int, quorum: Int) -> [Sample]? {
 // drop as many. But a drop only ever brings sound earlier. So a piece is only trusted if no read
 // has it later.
 fn Pool.is_sure_of(self, piece: [Sample], position: Int, quorum: Int) -> Bool {
-  places = @aligned.filter_map(other => place_of(piece, other, position))
-  places.count(place => place == position) >= quorum and places.all(place => place <= position)
+  claim if result and is_distinct(@aligned, piece, position) {
+    is_surely_at(@aligned, piece, position, quorum)
+  }
+
+  @aligned.count(other => other.holds(piece, position)) >= quorum
+    and not @aligned.any(
+      other => place_of(piece, other, position) is some(place) and place > position
+    )
 }
 
 // For starting again with no anchor: returns the first piece in `from..end` of the newest read that
