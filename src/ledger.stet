@@ -30,12 +30,49 @@ pub type Ledger {
   // Once the exact position has been lost, nothing on the disc can give it back.
   pub readonly is_adrift: Bool = false,
   // These two hold only what hasn't been taken out yet.
-  sound: List<Sample> = [],
-  spans: List<Span> = [],
+  pub readonly sound: List<Sample> = [],
+  pub readonly spans: List<Span> = [],
+  // These are for proofs alone, and take no memory: all that has been taken out, and how each
+  // sample got in.
+  pub readonly taken_sound: ProofOnly<List<Sample>> = proof_only([]),
+  pub readonly taken_spans: ProofOnly<List<Span>> = proof_only([]),
+  pub readonly grounds: ProofOnly<List<Ground>> = proof_only([]),
 }
-  // The spans are in order, and none is empty or overlaps another.
-  claim every span in @spans { span.start < span.end <= @done }
-  claim every at in 1..@spans.size { @spans[at - 1].end <= @spans[at].start }
+  claim @taken_sound.size + @sound.size == @done
+  claim are_in_order(@taken_spans + @spans, @done)
+  claim is_true_account(@taken_sound + @sound, @taken_spans + @spans, @grounds)
+
+// The reads that agreed on a sample, if any did, and the reason to doubt it, if there's one.
+pub data Ground { witnesses: (Aligned, Aligned)?, doubt: Doubt? }
+
+// The spans are in order, and none is empty, overlaps another or runs past the end.
+pub spec fn are_in_order(spans: [Span], length: Int) -> Bool {
+  (every span in spans { span.start < span.end <= length })
+    and every at in 1..spans.size { spans[at - 1].end <= spans[at].start }
+}
+
+// Each sample is listed exactly if there's a reason to doubt it, and with that reason. One that
+// isn't listed, or is only `shifted`, is in two separate reads.
+pub spec fn is_true_account(sound: [Sample], spans: [Span], grounds: [Ground]) -> Bool {
+  grounds.size == sound.size
+    and (every position in 0..sound.size {
+      every doubt: Doubt {
+        lists(spans, position, doubt) == (grounds[position].doubt == doubt)
+      }
+    })
+    and every position in 0..sound.size { bears_out(grounds[position], sound[position], position) }
+}
+
+spec fn bears_out(ground: Ground, sample: Sample, position: Int) -> Bool {
+  if ground.witnesses is some((first, second)) {
+    first.reading.serial != second.reading.serial
+      and first.reading.samples.get(position - first.start) == sample
+      and second.reading.samples.get(position - second.start) == sample
+      and (ground.doubt is none or ground.doubt == :shifted)
+  } else {
+    ground.doubt == :unconfirmed or ground.doubt == :unanchored
+  }
+}
 
 pub fn Ledger.new() -> Ledger { Ledger {} }
 
@@ -46,9 +83,13 @@ spec fn lists(spans: [Span], position: Int, doubt: Doubt) -> Bool {
 // Adds the samples on which the two reads agree, up to the position `end` at most.
 pub fn Ledger.confirm(edit self, first: Aligned, second: Aligned, end: Int) {
   proved require first.reading.serial != second.reading.serial
-  claim @done >= old @done and @is_adrift == old @is_adrift
+  claim old @done <= @done <= end and @is_adrift == old @is_adrift
   claim @sound == old @sound + first.between(old @done, @done)
   claim @sound == old @sound + second.between(old @done, @done)
+  claim if @done < end and first.reading.samples.get(@done - first.start) is some(next) {
+    second.reading.samples.get(@done - second.start) != next
+  }
+
   claim every position: Int, doubt: Doubt {
     lists(@spans, position, doubt)
       == (lists(old @spans, position, doubt)
@@ -57,12 +98,19 @@ pub fn Ledger.confirm(edit self, first: Aligned, second: Aligned, end: Int) {
 
   agreed = first.from(@done).first_items(end - @done).common_prefix(second.from(@done))
   if @is_adrift { list_span(edit @spans, @done, @done + agreed.size, :shifted) }
+  @grounds = proof_only(
+    @grounds + range_list(0, agreed.size).map(_ => Ground {
+      witnesses: (first, second),
+      doubt: if @is_adrift { :shifted } else { none },
+    })
+  )
   @sound.extend(agreed)
   @done += agreed.size
 }
 
 // Adds samples that are only the best that we have.
 pub fn Ledger.guess(edit self, samples: [Sample], reason: Doubt) {
+  proved require reason != :shifted
   claim @sound == old @sound + samples and @done == old @done + samples.size
   claim @is_adrift == old @is_adrift
   claim every position: Int, doubt: Doubt {
@@ -71,6 +119,7 @@ pub fn Ledger.guess(edit self, samples: [Sample], reason: Doubt) {
   }
 
   list_span(edit @spans, @done, @done + samples.size, reason)
+  @grounds = proof_only(@grounds + samples.map(_ => Ground { witnesses: none, doubt: reason }))
   @sound.extend(samples)
   @done += samples.size
 }
@@ -91,17 +140,23 @@ fn list_span(edit spans: List<Span>, start: Size, end: Size, doubt: Doubt) {
 }
 
 pub fn Ledger.take_sound(edit self) -> List<Sample> {
-  claim result == old @sound and identical(self, Ledger { ..old self, sound: [] })
+  claim result == old @sound
+    and identical(self, Ledger { ..old self, sound: [], taken_sound: @taken_sound })
+  claim @taken_sound == old @taken_sound + result
 
+  @taken_sound = proof_only(@taken_sound + @sound)
   replace(edit @sound, [])
 }
 
 // Takes out the spans, apart from one that may yet grow.
 pub fn Ledger.take_spans(edit self, is_finished: Bool) -> List<Span> {
-  claim result + @spans == old @spans and identical(self, Ledger { ..old self, spans: @spans })
+  claim result + @spans == old @spans
+    and identical(self, Ledger { ..old self, spans: @spans, taken_spans: @taken_spans })
+  claim @taken_spans == old @taken_spans + result
   claim @spans.size <= if is_finished { 0 } else { 1 }
 
   may_grow = not is_finished and @spans.last()?.end == @done
   kept = @spans.split_off(@spans.size - Int(may_grow))
+  @taken_spans = proof_only(@taken_spans + @spans)
   replace(edit @spans, kept)
 }

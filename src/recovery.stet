@@ -44,12 +44,56 @@ pub type Recovery {
 // What one region adds to the output. A span is given out once its end is known.
 pub data Progress { sound: List<Sample>, spans: List<Span> }
 
+// A failure leaves a region half done, so nothing may carry on after one.
+pub spec fn Recovery.is_between_regions(self) -> Bool {
+  @ledger.done <= @length
+    and @ledger.sound.is_empty()
+    and @ledger.spans.size <= if @ledger.done == @length { 0 } else { 1 }
+}
+
+// Within a region, the ledger only grows, and never past the end of the disc.
+spec fn Recovery.carries_on(self, before: Recovery) -> Bool {
+  @length == before.length
+    and @retries == before.retries
+    and before.ledger.done <= @ledger.done <= @length
+    and @ledger.taken_sound == before.ledger.taken_sound
+    and @ledger.taken_spans == before.ledger.taken_spans
+}
+
 pub fn Recovery.start(retries: Retries) -> Recovery {
+  claim if succeeds {
+    result.is_between_regions()
+      and Drive.length returned result.length
+      and result.retries == retries
+      and result.ledger.taken_sound.is_empty()
+      and result.ledger.taken_spans.is_empty()
+  }
+
   Recovery { length: Drive.length(), retries, reader: Reader.measure(), ledger: Ledger() }
 }
 
 // Recovers the next region, or returns none after the last.
 pub fn Recovery.next_region(edit self) -> Progress? {
+  proved require @is_between_regions()
+  claim if succeeds { @is_between_regions() }
+  claim @length == old @length
+
+  // All that leaves the ledger is handed on, and each region finishes one more second.
+  claim if succeeds and result is some(progress) {
+    @ledger.taken_sound == old @ledger.taken_sound + progress.sound
+      and @ledger.taken_spans == old @ledger.taken_spans + progress.spans
+      and @ledger.done >= min((old @ledger.done / region_samples + 1) * region_samples, @length)
+      and @ledger.done > old @ledger.done
+  }
+
+  // By the end, that comes to the whole disc, and a true list of its doubts.
+  claim if succeeds and result is none {
+    identical(self, old self)
+      and @ledger.taken_sound.size == @length
+      and ledger.are_in_order(@ledger.taken_spans, @length)
+      and ledger.is_true_account(@ledger.taken_sound, @ledger.taken_spans, @ledger.grounds)
+  }
+
   claim Reader.read.calls.size <= old @retries + 2
   claim never uses Drive except [Reader.read]
 
@@ -64,8 +108,14 @@ pub fn Recovery.next_region(edit self) -> Progress? {
 }
 
 fn Recovery.recover_until(edit self, end: Size) {
+  proved require @ledger.done < end <= @length
+  claim @carries_on(old self)
+  claim if succeeds { @ledger.done >= end }
+
   var pool = Pool()
   for attempt in 0..@retries + 2 {
+    invariant @carries_on(old self) and @ledger.done < end
+
     is_retry = attempt >= @quorum()
     if is_retry { @slowness = min(@slowness + 1, speeds.size - 1) }
 
@@ -87,6 +137,9 @@ fn Recovery.recover_until(edit self, end: Size) {
 
 // Lists what the reads never agreed on, and still confirms whatever lies between those spans.
 fn Recovery.give_up(edit self, edit pool: Pool, end: Size) {
+  proved require @ledger.done < end <= @length
+  claim @carries_on(old self) and @ledger.done >= end
+
   if @is_lost() { @seek_anchor_past_damage(edit pool, end) }
   while @ledger.done < end {
     damaged = pool.across_damage(@ledger.done, end, @quorum()) else {
@@ -126,6 +179,9 @@ fn Recovery.quorum(self) -> Int {
 // Starts again at the region's first feature, once two reads hold it. If there's none, rereading
 // can't help. The search runs past the region, or sound could fall between this read and the next.
 fn Recovery.seek_anchor(edit self, edit pool: Pool, end: Size) {
+  proved require @ledger.done < end <= @length
+  claim @carries_on(old self)
+
   feature = pool.first_feature(@ledger.done, end + search_radius) else {
     @guess(pool.best_guess(@ledger.done, end), :unanchored)
     return
@@ -135,6 +191,9 @@ fn Recovery.seek_anchor(edit self, edit pool: Pool, end: Size) {
 }
 
 fn Recovery.seek_anchor_past_damage(edit self, edit pool: Pool, end: Size) {
+  proved require @ledger.done < end <= @length
+  claim @carries_on(old self)
+
   for from in @ledger.done..end by sector_samples {
     feature = pool.first_feature(from, min(from + sector_samples, end)) else continue
     if pool.bear_out(feature) is some(anchor) {
@@ -146,6 +205,9 @@ fn Recovery.seek_anchor_past_damage(edit self, edit pool: Pool, end: Size) {
 }
 
 fn Recovery.start_again(edit self, edit pool: Pool, take anchor: Anchor, doubt: Doubt) {
+  proved require doubt != :shifted
+  claim @carries_on(old self)
+
   pool.realign(anchor)
   before = pool.best_guess(@ledger.done, min(anchor.position + anchor_samples, @length))
   @anchor = anchor
@@ -154,6 +216,9 @@ fn Recovery.start_again(edit self, edit pool: Pool, take anchor: Anchor, doubt: 
 
 // Confirms all that the pool agrees on, up to `end`, and moves the anchor along behind.
 fn Recovery.advance(edit self, edit pool: Pool, end: Size) {
+  proved require @ledger.done <= @length and end <= @length
+  claim @carries_on(old self)
+
   loop {
     while @ledger.done < end and @confirm_next(pool, end) {}
 
@@ -194,6 +259,8 @@ fn Recovery.confirm_next(edit self, pool: Pool, end: Size) -> Bool {
 }
 
 fn Recovery.guess(edit self, samples: [Sample], doubt: Doubt) {
+  proved require doubt != :shifted
+
   @ledger.guess(samples, doubt)
   @context.extend(samples)
   @trim_context()
