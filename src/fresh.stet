@@ -55,6 +55,10 @@ pub fn Reader.read(edit self, first_sector: Size, sectors: Size, speed: Speed) -
 
   claim if succeeds and result is some(reading) { old @reads < reading.serial <= @reads }
   claim @reads >= old @reads
+  claim if succeeds and result is some(reading) {
+    reading.asked_start == first_sector * sector_samples
+      and reading.samples.size == sectors * sector_samples
+  }
 
   flush(@memory)
   @reads += 1

@@ -34,6 +34,7 @@ spec fn both_hold(agreed: Agreement, from: Int) -> Bool {
 pub fn Pool.new() -> Pool { Pool {} }
 
 pub fn Pool.add(edit self, take reading: Reading, anchor: Anchor?) {
+  claim if anchor is none and reading.asked_start > 0 { @aligned == old @aligned }
   claim every holder in @aligned {
     (old @aligned).has(holder) or is_anchored(holder.reading, holder.start, anchor)
   }
@@ -270,6 +271,10 @@ pub fn Pool.first_feature(self, from: Int, end: Int) -> Anchor? {
 // all the sound that shows it doesn't repeat. A drop before it would bring it early, so the anchor
 // goes where the later of the two reads has it.
 pub fn Pool.bear_out(self, feature: Anchor) -> Anchor? {
+  claim if result is some(anchor) {
+    feature.position <= anchor.position <= feature.position + search_radius
+  }
+
   newest = try @unaligned.last()
   surroundings = surroundings_of(feature, newest, newest.asked_start)
   for other in @unaligned {

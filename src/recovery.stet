@@ -49,6 +49,33 @@ pub spec fn Recovery.is_between_regions(self) -> Bool {
   @ledger.done <= @length
     and @ledger.sound.is_empty()
     and @ledger.spans.size <= if @ledger.done == @length { 0 } else { 1 }
+    and @matches_ledger()
+}
+
+// The context is the recovered sound from the anchor on, and anchors come only from agreed sound.
+spec fn Recovery.matches_ledger(self) -> Bool {
+  opaque
+
+  record = @ledger.taken_sound + @ledger.sound
+  done = @ledger.done
+  0 <= @context_start()
+    and (@context_start() <= done or done == @length)
+    and (if @ledger.is_adrift { done > max_bridge })
+    and @context == record[min(@context_start(), done)..]
+    and 0 <= @known_start <= done <= @known_start + @known.size
+    and @known[..done - @known_start] == record[@known_start..]
+    and every position in @known_start..done { @ledger.grounds[position].witnesses is not none }
+}
+
+// With no anchor, it's the start of the disc, unless the position has been lost.
+spec fn Recovery.context_start(self) -> Int {
+  if @anchor is some(anchor) {
+    anchor.position
+  } else if @ledger.is_adrift {
+    @ledger.done
+  } else {
+    0
+  }
 }
 
 // Within a region, the ledger only grows, and never past the end of the disc.
@@ -58,6 +85,7 @@ spec fn Recovery.carries_on(self, before: Recovery) -> Bool {
     and before.ledger.done <= @ledger.done <= @length
     and @ledger.taken_sound == before.ledger.taken_sound
     and @ledger.taken_spans == before.ledger.taken_spans
+    and @matches_ledger()
 }
 
 pub fn Recovery.start(retries: Retries) -> Recovery {
@@ -98,23 +126,41 @@ pub fn Recovery.next_region(edit self) -> Progress? {
   claim never uses Drive except [Reader.read]
 
   if @ledger.done >= @length { return none }
-  if @is_anchor_too_far() {
-    @anchor = none
-    @ledger.lose_position()
-  }
-
+  @give_up_distant_anchor()
   @recover_until(min((@ledger.done + 1).round_up(region_samples), @length))
+  @take_progress()
+}
+
+fn Recovery.take_progress(edit self) -> Progress {
+  proved require @ledger.done <= @length and @matches_ledger()
+  claim @is_between_regions() and @ledger.done == old @ledger.done
+  claim identical(self, Recovery { ..old self, ledger: @ledger })
+  claim @ledger.taken_sound == old @ledger.taken_sound + result.sound
+  claim @ledger.taken_spans == old @ledger.taken_spans + result.spans
+
   Progress { sound: @ledger.take_sound(), spans: @ledger.take_spans(@ledger.done == @length) }
 }
 
+fn Recovery.give_up_distant_anchor(edit self) {
+  proved require @ledger.done < @length and @matches_ledger()
+  claim @carries_on(old self) and @ledger.done == old @ledger.done
+
+  if not @is_anchor_too_far() { return }
+  @anchor = none
+  @ledger.lose_position()
+  @trim_context()
+}
+
 fn Recovery.recover_until(edit self, end: Size) {
-  proved require @ledger.done < end <= @length
+  proved require @ledger.done < end <= @length and @matches_ledger()
   claim @carries_on(old self)
   claim if succeeds { @ledger.done >= end }
+  claim Reader.read.calls.size <= old @retries + 2
 
   var pool = Pool()
   for attempt in 0..@retries + 2 {
     invariant @carries_on(old self) and @ledger.done < end
+    invariant if @is_lost() { pool.aligned.is_empty() }
 
     is_retry = attempt >= @quorum()
     if is_retry { @slowness = min(@slowness + 1, speeds.size - 1) }
@@ -122,6 +168,7 @@ fn Recovery.recover_until(edit self, end: Size) {
     first_sector = max((@ledger.done - @bridge()) / sector_samples - lead_sectors, 0)
     sectors = end.ceil_div(sector_samples) + overhang_sectors - first_sector
     reading = @reader.read(first_sector, sectors, speeds[@slowness]) else continue
+    prove if @is_lost() { reading.asked_start > 0 }
     pool.add(reading, @anchor)
     if @is_lost() { @seek_anchor(edit pool, end) }
     if not @is_lost() { @advance(edit pool, end) }
@@ -137,11 +184,15 @@ fn Recovery.recover_until(edit self, end: Size) {
 
 // Lists what the reads never agreed on, and still confirms whatever lies between those spans.
 fn Recovery.give_up(edit self, edit pool: Pool, end: Size) {
-  proved require @ledger.done < end <= @length
+  proved require @ledger.done < end <= @length and @matches_ledger()
+  proved require if @is_lost() { pool.aligned.is_empty() }
   claim @carries_on(old self) and @ledger.done >= end
 
   if @is_lost() { @seek_anchor_past_damage(edit pool, end) }
   while @ledger.done < end {
+    invariant @carries_on(old self)
+    invariant if @is_lost() { pool.aligned.is_empty() }
+
     damaged = pool.across_damage(@ledger.done, end, @quorum()) else {
       @guess(pool.best_guess(@ledger.done, end), :unconfirmed)
       return
@@ -179,7 +230,8 @@ fn Recovery.quorum(self) -> Int {
 // Starts again at the region's first feature, once two reads hold it. If there's none, rereading
 // can't help. The search runs past the region, or sound could fall between this read and the next.
 fn Recovery.seek_anchor(edit self, edit pool: Pool, end: Size) {
-  proved require @ledger.done < end <= @length
+  proved require @ledger.done < end <= @length and @matches_ledger()
+  claim if @is_lost() { pool == old pool }
   claim @carries_on(old self)
 
   feature = pool.first_feature(@ledger.done, end + search_radius) else {
@@ -191,7 +243,8 @@ fn Recovery.seek_anchor(edit self, edit pool: Pool, end: Size) {
 }
 
 fn Recovery.seek_anchor_past_damage(edit self, edit pool: Pool, end: Size) {
-  proved require @ledger.done < end <= @length
+  proved require @ledger.done < end <= @length and @matches_ledger()
+  claim if @is_lost() { pool == old pool }
   claim @carries_on(old self)
 
   for from in @ledger.done..end by sector_samples {
@@ -205,8 +258,8 @@ fn Recovery.seek_anchor_past_damage(edit self, edit pool: Pool, end: Size) {
 }
 
 fn Recovery.start_again(edit self, edit pool: Pool, take anchor: Anchor, doubt: Doubt) {
-  proved require doubt != :shifted
-  claim @carries_on(old self)
+  proved require doubt != :shifted and @ledger.done <= anchor.position and @matches_ledger()
+  claim @carries_on(old self) and not @is_lost()
 
   pool.realign(anchor)
   before = pool.best_guess(@ledger.done, min(anchor.position + anchor_samples, @length))
@@ -216,11 +269,13 @@ fn Recovery.start_again(edit self, edit pool: Pool, take anchor: Anchor, doubt: 
 
 // Confirms all that the pool agrees on, up to `end`, and moves the anchor along behind.
 fn Recovery.advance(edit self, edit pool: Pool, end: Size) {
-  proved require @ledger.done <= @length and end <= @length
-  claim @carries_on(old self)
+  proved require @ledger.done <= @length and end <= @length and @matches_ledger() and not @is_lost()
+  claim @carries_on(old self) and not @is_lost()
 
   loop {
-    while @ledger.done < end and @confirm_next(pool, end) {}
+    invariant @carries_on(old self) and not @is_lost()
+
+    @confirm_until(pool, end)
 
     earliest = @anchor_position() + 1
     newer = Anchor.last_in(@known, @known_start, earliest)
@@ -229,8 +284,7 @@ fn Recovery.advance(edit self, edit pool: Pool, end: Size) {
 
     // The anchor may lie past the region. The context starts with it, so it's confirmed first.
     anchor_end = anchor.position + anchor_samples
-    while @ledger.done < min(anchor_end, @length)
-      and @confirm_next(pool, min(anchor_end, @length)) {}
+    @confirm_until(pool, min(anchor_end, @length))
     if @ledger.done < anchor_end { return }
 
     if @ledger.done < end { pool.realign(anchor) }
@@ -239,8 +293,23 @@ fn Recovery.advance(edit self, edit pool: Pool, end: Size) {
   }
 }
 
+fn Recovery.confirm_until(edit self, pool: Pool, end: Size) {
+  proved require @ledger.done <= @length and end <= @length and @matches_ledger() and not @is_lost()
+  claim @carries_on(old self) and @anchor == old @anchor and not @is_lost()
+
+  while @ledger.done < end and @confirm_next(pool, end) {
+    invariant @carries_on(old self) and @anchor == old @anchor and not @is_lost()
+  }
+}
+
 // Returns false if the reads don't agree on the next sample.
 fn Recovery.confirm_next(edit self, pool: Pool, end: Size) -> Bool {
+  proved require @ledger.done < end <= @length and @matches_ledger() and not @is_lost()
+  claim @carries_on(old self) and @anchor == old @anchor and not @is_lost()
+  claim before Pool.agreement(_, position, _, context, _) {
+    position == old @ledger.done and context == old @context
+  }
+
   from = @ledger.done
 
   // Two reads may only go as far as a short bridge. Then the anchor has to move, or a third agree.
