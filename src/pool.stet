@@ -14,6 +14,17 @@ pub type Pool {
   pub readonly aligned: List<Aligned> = [],  // The newest is last.
   unaligned: List<Reading> = [],
 }
+  claim every holder in @aligned { holder.start <= holder.reading.asked_start + search_radius }
+
+pub spec fn Pool.size(self) -> Int { @aligned.size + @unaligned.size }
+
+// No read was asked to go past `position`.
+pub spec fn Pool.stops_by(self, position: Int) -> Bool {
+  (every holder in @aligned { asked_end(holder.reading) <= position })
+    and every reading in @unaligned { asked_end(reading) <= position }
+}
+
+spec fn asked_end(reading: Reading) -> Int { reading.asked_start + reading.samples.size }
 
 // Two separate reads that hold the same samples, as far as the position `end`.
 pub type Agreement {
@@ -34,6 +45,11 @@ spec fn both_hold(agreed: Agreement, from: Int) -> Bool {
 pub fn Pool.new() -> Pool { Pool {} }
 
 pub fn Pool.add(edit self, take reading: Reading, anchor: Anchor?) {
+  claim @size() == (old self).size() + 1
+  claim every position: Int {
+    if (old self).stops_by(position) and asked_end(reading) <= position { @stops_by(position) }
+  }
+
   claim if anchor is none and reading.asked_start > 0 { @aligned == old @aligned }
   claim every holder in @aligned {
     (old @aligned).has(holder) or is_anchored(holder.reading, holder.start, anchor)
@@ -55,6 +71,11 @@ fn start_of(reading: Reading, anchor: Anchor?) -> Int? {
 
 // Lines the reads up again, which brings back those that dropped samples before this anchor.
 pub fn Pool.realign(edit self, anchor: Anchor) {
+  claim @size() == (old self).size()
+  claim every position: Int {
+    if (old self).stops_by(position) { @stops_by(position) }
+  }
+
   claim every holder in @aligned {
     (old @aligned).has(holder) or is_anchored(holder.reading, holder.start, anchor)
   }

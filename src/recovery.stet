@@ -6,6 +6,8 @@ import ./fresh { Reader }
 import ./ledger { Doubt, Ledger, Span }
 import ./pool { Pool }
 
+part recovery_state
+
 const region_samples = sectors_per_second * sector_samples
 
 // A read covers this many extra sectors before and after what it's for. Wherever it lands, that
@@ -44,50 +46,6 @@ pub type Recovery {
 // What one region adds to the output. A span is given out once its end is known.
 pub data Progress { sound: List<Sample>, spans: List<Span> }
 
-// A failure leaves a region half done, so nothing may carry on after one.
-pub spec fn Recovery.is_between_regions(self) -> Bool {
-  @ledger.done <= @length
-    and @ledger.sound.is_empty()
-    and @ledger.spans.size <= if @ledger.done == @length { 0 } else { 1 }
-    and @matches_ledger()
-}
-
-// The context is the recovered sound from the anchor on, and anchors come only from agreed sound.
-spec fn Recovery.matches_ledger(self) -> Bool {
-  opaque
-
-  record = @ledger.taken_sound + @ledger.sound
-  done = @ledger.done
-  0 <= @context_start()
-    and (@context_start() <= done or done == @length)
-    and (if @ledger.is_adrift { done > max_bridge })
-    and @context == record[min(@context_start(), done)..]
-    and 0 <= @known_start <= done <= @known_start + @known.size
-    and @known[..done - @known_start] == record[@known_start..]
-    and every position in @known_start..done { @ledger.grounds[position].witnesses is not none }
-}
-
-// With no anchor, it's the start of the disc, unless the position has been lost.
-spec fn Recovery.context_start(self) -> Int {
-  if @anchor is some(anchor) {
-    anchor.position
-  } else if @ledger.is_adrift {
-    @ledger.done
-  } else {
-    0
-  }
-}
-
-// Within a region, the ledger only grows, and never past the end of the disc.
-spec fn Recovery.carries_on(self, before: Recovery) -> Bool {
-  @length == before.length
-    and @retries == before.retries
-    and before.ledger.done <= @ledger.done <= @length
-    and @ledger.taken_sound == before.ledger.taken_sound
-    and @ledger.taken_spans == before.ledger.taken_spans
-    and @matches_ledger()
-}
-
 pub fn Recovery.start(retries: Retries) -> Recovery {
   claim if succeeds {
     result.is_between_regions()
@@ -122,6 +80,10 @@ pub fn Recovery.next_region(edit self) -> Progress? {
       and ledger.is_true_account(@ledger.taken_sound, @ledger.taken_spans, @ledger.grounds)
   }
 
+  // Under eight seconds of sound are kept for the next region, and no read is much over six.
+  claim if succeeds and result is not none { @context.size + @known.size <= 8 * 44_100 }
+  claim before Reader.read(_, _, sectors, _) { sectors <= 6 * 75 + 10 }
+
   claim Reader.read.calls.size <= old @retries + 2
   claim never uses Drive except [Reader.read]
 
@@ -133,8 +95,10 @@ pub fn Recovery.next_region(edit self) -> Progress? {
 
 fn Recovery.take_progress(edit self) -> Progress {
   proved require @ledger.done <= @length and @matches_ledger()
+  proved require @known_end() <= @ledger.done + overrun
   claim @is_between_regions() and @ledger.done == old @ledger.done
   claim identical(self, Recovery { ..old self, ledger: @ledger })
+  claim @ledger.is_adrift == old @ledger.is_adrift
   claim @ledger.taken_sound == old @ledger.taken_sound + result.sound
   claim @ledger.taken_spans == old @ledger.taken_spans + result.spans
 
@@ -144,6 +108,8 @@ fn Recovery.take_progress(edit self) -> Progress {
 fn Recovery.give_up_distant_anchor(edit self) {
   proved require @ledger.done < @length and @matches_ledger()
   claim @carries_on(old self) and @ledger.done == old @ledger.done
+  claim @known_end() == (old self).known_end()
+  claim @ledger.done - @context_start() <= max_bridge + region_samples
 
   if not @is_anchor_too_far() { return }
   @anchor = none
@@ -153,14 +119,18 @@ fn Recovery.give_up_distant_anchor(edit self) {
 
 fn Recovery.recover_until(edit self, end: Size) {
   proved require @ledger.done < end <= @length and @matches_ledger()
-  claim @carries_on(old self)
+  proved require @known_end() <= end + overrun
+  claim @moves_on(old self) and @known_end() <= end + overrun
   claim if succeeds { @ledger.done >= end }
+  claim before Reader.read(_, _, sectors, _) {
+    sectors <= end.ceil_div(sector_samples) - (old self).context_start() / sector_samples + 10
+  }
+
   claim Reader.read.calls.size <= old @retries + 2
 
   var pool = Pool()
   for attempt in 0..@retries + 2 {
-    invariant @carries_on(old self) and @ledger.done < end
-    invariant if @is_lost() { pool.aligned.is_empty() }
+    invariant @is_working_on(pool, end) and @moves_on(old self) and @ledger.done < end
 
     is_retry = attempt >= @quorum()
     if is_retry { @slowness = min(@slowness + 1, speeds.size - 1) }
@@ -184,14 +154,12 @@ fn Recovery.recover_until(edit self, end: Size) {
 
 // Lists what the reads never agreed on, and still confirms whatever lies between those spans.
 fn Recovery.give_up(edit self, edit pool: Pool, end: Size) {
-  proved require @ledger.done < end <= @length and @matches_ledger()
-  proved require if @is_lost() { pool.aligned.is_empty() }
-  claim @carries_on(old self) and @ledger.done >= end
+  proved require @is_working_on(pool, end) and @ledger.done < end
+  claim @is_working_on(pool, end) and @moves_on(old self) and @ledger.done >= end
 
   if @is_lost() { @seek_anchor_past_damage(edit pool, end) }
   while @ledger.done < end {
-    invariant @carries_on(old self)
-    invariant if @is_lost() { pool.aligned.is_empty() }
+    invariant @is_working_on(pool, end) and @moves_on(old self)
 
     damaged = pool.across_damage(@ledger.done, end, @quorum()) else {
       @guess(pool.best_guess(@ledger.done, end), :unconfirmed)
@@ -230,9 +198,8 @@ fn Recovery.quorum(self) -> Int {
 // Starts again at the region's first feature, once two reads hold it. If there's none, rereading
 // can't help. The search runs past the region, or sound could fall between this read and the next.
 fn Recovery.seek_anchor(edit self, edit pool: Pool, end: Size) {
-  proved require @ledger.done < end <= @length and @matches_ledger()
-  claim if @is_lost() { pool == old pool }
-  claim @carries_on(old self)
+  proved require @is_working_on(pool, end) and @ledger.done < end and @is_lost()
+  claim @is_working_on(pool, end) and @moves_on(old self)
 
   feature = pool.first_feature(@ledger.done, end + search_radius) else {
     @guess(pool.best_guess(@ledger.done, end), :unanchored)
@@ -243,9 +210,8 @@ fn Recovery.seek_anchor(edit self, edit pool: Pool, end: Size) {
 }
 
 fn Recovery.seek_anchor_past_damage(edit self, edit pool: Pool, end: Size) {
-  proved require @ledger.done < end <= @length and @matches_ledger()
-  claim if @is_lost() { pool == old pool }
-  claim @carries_on(old self)
+  proved require @is_working_on(pool, end) and @ledger.done < end and @is_lost()
+  claim @is_working_on(pool, end) and @moves_on(old self)
 
   for from in @ledger.done..end by sector_samples {
     feature = pool.first_feature(from, min(from + sector_samples, end)) else continue
@@ -259,7 +225,12 @@ fn Recovery.seek_anchor_past_damage(edit self, edit pool: Pool, end: Size) {
 
 fn Recovery.start_again(edit self, edit pool: Pool, take anchor: Anchor, doubt: Doubt) {
   proved require doubt != :shifted and @ledger.done <= anchor.position and @matches_ledger()
-  claim @carries_on(old self) and not @is_lost()
+  proved require @is_lost()
+  claim @moves_on(old self) and not @is_lost()
+  claim @known_end() <= anchor.position + anchor_samples
+  claim every position: Int {
+    if (old pool).stops_by(position) { pool.stops_by(position) }
+  }
 
   pool.realign(anchor)
   before = pool.best_guess(@ledger.done, min(anchor.position + anchor_samples, @length))
@@ -269,11 +240,11 @@ fn Recovery.start_again(edit self, edit pool: Pool, take anchor: Anchor, doubt: 
 
 // Confirms all that the pool agrees on, up to `end`, and moves the anchor along behind.
 fn Recovery.advance(edit self, edit pool: Pool, end: Size) {
-  proved require @ledger.done <= @length and end <= @length and @matches_ledger() and not @is_lost()
-  claim @carries_on(old self) and not @is_lost()
+  proved require @is_working_on(pool, end) and not @is_lost()
+  claim @is_working_on(pool, end) and @moves_on(old self) and not @is_lost()
 
   loop {
-    invariant @carries_on(old self) and not @is_lost()
+    invariant @is_working_on(pool, end) and @moves_on(old self) and not @is_lost()
 
     @confirm_until(pool, end)
 
@@ -295,17 +266,17 @@ fn Recovery.advance(edit self, edit pool: Pool, end: Size) {
 
 fn Recovery.confirm_until(edit self, pool: Pool, end: Size) {
   proved require @ledger.done <= @length and end <= @length and @matches_ledger() and not @is_lost()
-  claim @carries_on(old self) and @anchor == old @anchor and not @is_lost()
+  claim @only_confirms(old self, pool)
 
   while @ledger.done < end and @confirm_next(pool, end) {
-    invariant @carries_on(old self) and @anchor == old @anchor and not @is_lost()
+    invariant @only_confirms(old self, pool)
   }
 }
 
 // Returns false if the reads don't agree on the next sample.
 fn Recovery.confirm_next(edit self, pool: Pool, end: Size) -> Bool {
   proved require @ledger.done < end <= @length and @matches_ledger() and not @is_lost()
-  claim @carries_on(old self) and @anchor == old @anchor and not @is_lost()
+  claim @only_confirms(old self, pool)
   claim before Pool.agreement(_, position, _, context, _) {
     position == old @ledger.done and context == old @context
   }

@@ -1,7 +1,10 @@
+import io
 import random
 import system { FakeDisk }
+import tasks
 import ./bench { drive_with }
-import ./simulator { Faults, Jitter, Rate, Stretch }
+import ./disc
+import ./simulator { Faults, Jitter, Rate, Simulator, Stretch }
 import ./sounds { clicks, hiss, silence, speech, tone }
 
 with Fs, Disk, FileInfo, FileControl = FakeDisk.new()
@@ -243,6 +246,21 @@ test "answers from memory verify nothing, however well they agree" {
     expect progress?.sound == silence(1000)
     expect progress?.spans == [Span { start: 0, end: 1000, doubt: :unconfirmed }]
   }
+}
+
+// The claims only count the lists that they name. This limit covers any other, and the drive too.
+test "a disc of 20 MB is recovered in 4 MB of memory" {
+  length = 120 * second
+  io.save("disc", drive.to_bytes(speech(length)))
+  samples = tasks.isolated(limits: tasks.Limits { memory: 4 << 20 }, () => {
+    with Drive = Simulator(disc.open("disc"), unsteady(1)) {
+      var recovery = Recovery.start(16), count = 0
+      while recovery.next_region() is some(progress) { count += progress.sound.size }
+      count
+    }
+  })
+
+  expect samples == length
 }
 
 // Lengths of every order of size, from one sample to several seconds.
