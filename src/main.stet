@@ -49,30 +49,60 @@ table Refusal       | message: LogLine {
   would_harm_disc   | "the list of doubts would overwrite the disc"
 }
 
-fn recover(options: Options) -> Tally {
-  claim before io.save_with(_, _, _) { last io.exists returned false }
+// No file is written except by `save_recovery`, and only once the folder's lock has been taken.
+claim never uses files except [files.read, io.make_folders, io.lock, save_recovery]
+claim before save_recovery(_, _, _, _) { io.lock returned _ }
 
+fn recover(options: Options) -> Tally {
   folder = options.folder.path()
-  sound_path: Path = "{folder}/sound.raw"
-  doubts_path: Path = "{folder}/doubts.txt"
   io.make_folders(folder)
   _lock = io.lock("{folder}/")
-  if io.exists(sound_path) { fail Refusal.already_recovered }
-  if io.is_same_file(options.disc.path(), doubts_path) { fail Refusal.would_harm_disc }
+  save_recovery(options.disc.path(), "{folder}/sound.raw", "{folder}/doubts.txt", options.retries)
+}
 
-  var recovery = Recovery.start(options.retries), tally = Tally()
+fn save_recovery(disc_path: Path, sound_path: Path, doubts_path: Path, retries: Retries) -> Tally {
+  claim never uses files except [files.read, io.save_with]
+  claim before io.save_with(path, _, _) {
+    last io.exists(sound_path) returned false
+      and last io.is_same_file(disc_path, doubts_path) returned false
+      and (path == sound_path or path == doubts_path)
+  }
+
+  if io.exists(sound_path) { fail Refusal.already_recovered }
+  if io.is_same_file(disc_path, doubts_path) { fail Refusal.would_harm_disc }
 
   // The list is saved first, so whatever goes wrong, there's never a sound file without its list.
+  var tally = Tally(), summary = ""
   io.save_with(sound_path, add_sound => io.save_with(doubts_path, add_doubt => {
-    while recovery.next_region() is some(progress) {
-      add_sound(drive.to_bytes(progress.sound))
-      for span in progress.spans { add_doubt(report.line(span)) }
-      tally.add(progress)
-    }
+    (tally, summary) = extract(retries, add_sound, add_doubt)
   }))
 
-  Console.print(report.summary(tally, recovery.reader, Drive.clock()))
+  Console.print(summary)
   tally
+}
+
+// Recovers the whole disc, and returns its tally and the summary to print.
+fn extract(
+  retries: Retries,
+  add_sound: fn([u8]) fails io.Error,
+  add_doubt: fn([u8]) fails io.Error,
+) -> (Tally, Text) {
+  claim if succeeds {
+    any Drive.length() returned length { result.0.samples == length }
+  }
+
+  var recovery = Recovery.start(retries), tally = Tally()
+  spec disc_length = recovery.length
+  while recovery.next_region() is some(progress) {
+    invariant recovery.is_between_regions() and recovery.length == disc_length
+    invariant tally.samples == recovery.ledger.taken_sound.size
+
+    add_sound(drive.to_bytes(progress.sound))
+    for span in progress.spans { add_doubt(report.line(span)) }
+    tally.add(progress)
+  }
+
+  (tally, report.summary(tally, recovery.reader, Drive.clock()))
 }
 
 fn run(options: Options) -> Tally {

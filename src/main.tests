@@ -24,10 +24,12 @@ test "a disc of any length is recovered whole" with scenarios {
 
 test "an earlier recovery is never overwritten" with scenarios {
   with_disc("abcd", () => {
-    _ = run_command("disc out")
+    _ = run_command("disc out --hole 0-0")
+    sound = read_file_bytes("out/sound.raw")
     write_file("other", "efgh")
     expect run_command("other out") == refusal("that folder already holds a recovery")
-    expect read_file_bytes("out/sound.raw") == "abcd".bytes
+    expect read_file_bytes("out/sound.raw") == sound and sound?.size == 4
+    expect read_file("out/doubts.txt") == "0-0 unconfirmed 0:00.000\n"
   })
 }
 
@@ -57,6 +59,13 @@ test "the disc is never overwritten" with scenarios {
     expect run_command("out/doubts.txt out")
       == refusal("the list of doubts would overwrite the disc")
     expect read_file("out/doubts.txt") == "abcd"
+  })
+}
+
+test "nor is a disc that has the name of the sound" with scenarios {
+  scenarios.run(main, autostart: false, files: [("out/sound.raw", "abcd")], () => {
+    expect run_command("out/sound.raw out") == refusal("that folder already holds a recovery")
+    expect read_file("out/sound.raw") == "abcd"
   })
 }
 

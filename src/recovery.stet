@@ -30,10 +30,10 @@ const speeds: [Speed; 5] = [top_speed, 8, 4, 2, 1]
 pub type Retries = Int where 1 <= it <= 64
 
 pub type Recovery {
-  length: Size,
+  pub readonly length: Size,
   retries: Retries,
   pub readonly reader: Reader,
-  ledger: Ledger,
+  pub readonly ledger: Ledger,
   slowness: Size = 0,          // A position in `speeds`.
   context: List<Sample> = [],  // What has gone into the ledger, from the anchor on.
   anchor: Anchor? = none,      // There's none at the start of the disc, or after it's given up.

@@ -4,7 +4,7 @@ import ./fresh { Reader }
 import ./ledger { Span }
 import ./recovery { Progress }
 
-pub type Tally { samples: Size = 0, doubtful: Size = 0, pub readonly spans: Size = 0 }
+pub type Tally { pub readonly samples: Size = 0, doubtful: Size = 0, pub readonly spans: Size = 0 }
 
 pub fn Tally.new() -> Tally { Tally {} }
 

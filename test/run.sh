@@ -20,3 +20,14 @@ test "$first" -ge 299900
 test "$last" -le 301100
 cmp -n $((first * 4)) disc.raw holed/sound.raw
 cmp -i $((last * 4 + 4)) disc.raw holed/sound.raw
+
+# Nothing is saved through a link to the disc, under either name.
+cp disc.raw original.raw
+for name in sound.raw doubts.txt; do
+  mkdir "linked-$name"
+  ln -s ../disc.raw "linked-$name/$name"
+  code=0
+  "$PROGRAM" disc.raw "linked-$name" --hole 0-99 || code=$?
+  test "$code" = 2
+  cmp disc.raw original.raw
+done
