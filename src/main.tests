@@ -3,7 +3,9 @@ import server/scenarios {
   CommandResult, check_all_or_nothing, check_concurrent, read_file, read_file_bytes, run_command,
   write_file,
 }
-import ./sounds { speech }
+import system { FakeDisk }
+import ./bench { drive_with }
+import ./sounds { silence, speech }
 
 fn with_disc(contents: [u8], scene: fn()) {
   scenarios.run(main, autostart: false, files: [("disc", contents)], scene)
@@ -54,6 +56,49 @@ test "holes are listed and counted, and the exit code says so" with scenarios {
   })
 }
 
+// Marks the samples that a list of doubts names, reading it as a user would.
+fn listed_in(doubts: Str, length: Size) -> List<Bool> {
+  var is_listed = List.filled(length, false)
+  for line in doubts.lines() {
+    span = Stretch.read(line.cut(' ').0) else panic("not a span: {line}")
+    for at in span.first..=span.last { is_listed[at] = true }
+  }
+
+  is_listed
+}
+
+type Holes = List<(u16, u8)> where it.size <= 6
+
+test "the files differ from the disc only where they say so" (holes: Holes, seed: u8)
+    with scenarios {
+  length = 66_000
+  contents = drive.to_bytes(speech(length))
+  options = holes.map(((first, extra)) => " --hole {first}-{Int(first) + extra}").join("")
+  with_disc(contents, () => {
+    result = run_command("disc out --memory 2 --retries 3 --drops 0 --seed {seed}{options}")
+    sound = read_file_bytes("out/sound.raw") else panic("no sound was saved")
+    is_listed = listed_in(read_file("out/doubts.txt") else panic("no list was saved"), length)
+    expect sound.size == contents.size
+    for at in 0..length {
+      expect is_listed[at] or sound.le32(4 * at) == contents.le32(4 * at)
+    }
+
+    verified = is_listed.count(listed => not listed)
+    expect result.stdout.lines()[2] == "verified: {verified} of {length} samples"
+    expect result.exit_code == Int(verified < length)
+  })
+}
+
+test "sound after a long silence isn't counted as verified" with scenarios {
+  with_disc(drive.to_bytes(silence(6 * 44_100) + speech(9000)), () => {
+    result = run_command("disc out --memory 2 --jitter 0 --drops 0 --errors 0")
+    expect result.exit_code == 1
+    expect read_file("out/doubts.txt")
+      == "220500-264627 unanchored 0:05.000\n264628-273599 shifted 0:06.000\n"
+    expect result.stdout.lines()[2] == "verified: 220500 of 273600 samples"
+  })
+}
+
 test "the disc is never overwritten" with scenarios {
   scenarios.run(main, autostart: false, files: [("out/doubts.txt", "abcd")], () => {
     expect run_command("out/doubts.txt out")
@@ -94,4 +139,19 @@ test "whatever fails, the sound is saved whole or not at all" with scenarios {
   with_disc("abcd", () => check_all_or_nothing("disc out --memory 1", ignored_files: [
     "out/doubts.txt",
   ]))
+}
+
+// Without its list, all of a sound would pass for verified.
+test "whatever fails, there's never a sound without its list"
+    with Fs, Disk, FileInfo, FileControl = FakeDisk.new() {
+  with Drive = drive_with([7], Faults { holes: [Stretch { first: 0, last: 0 }] }) {
+    change = each(0..20)
+    if each(true, false) { Disk.power_loss_after = change } else { Fs.failing_changes = [change] }
+    _ = save_recovery("disc", "sound.raw", "doubts.txt", 1) catch _ {}
+  }
+
+  Disk.restart(each(0..4))
+  if Fs.files.has("sound.raw") {
+    expect Fs.files.get("doubts.txt") == "0-0 unconfirmed 0:00.000\n".bytes
+  }
 }
