@@ -35,7 +35,7 @@ pub spec fn occurs_only_at(
 }
 
 // All the sound within `clear_radius` of the anchor is known, and doesn't repeat it.
-spec fn Anchor.is_in(self, sound: [Sample], start: Int) -> Bool {
+pub spec fn Anchor.is_in(self, sound: [Sample], start: Int) -> Bool {
   at = @position - start
   clear_radius <= at <= sound.size - anchor_samples - clear_radius
     and occurs_only_at(@piece, sound, at, at, clear_radius)

@@ -1,6 +1,6 @@
 // What may show that a read is in its place. These are the terms of the pool's claims, and none of
 // them is ever run.
-import ./anchor { Anchor, anchor_samples, occurs_at, occurs_only_at, search_radius }
+import ./anchor { Anchor, anchor_samples, clear_radius, occurs_at, occurs_only_at, search_radius }
 import ./drive { Sample }
 import ./fresh { Reading }
 import ./ledger { Aligned }
@@ -17,6 +17,14 @@ pub spec fn is_anchored(reading: Reading, start: Int, anchor: Anchor?) -> Bool {
     )
   } else {
     reading.asked_start == 0 and start == 0
+  }
+}
+
+// The sound around the anchor doesn't repeat it, and is all in some read other than `serial`.
+pub spec fn is_borne_out(anchor: Anchor, around: [Sample], serial: Int, reads: [Reading]) -> Bool {
+  anchor.is_in(around, anchor.position - clear_radius) and any other in reads {
+    other.serial != serial
+      and any at in 0..other.samples.size { occurs_at(around, other.samples, at) }
   }
 }
 

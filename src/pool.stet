@@ -3,7 +3,9 @@ import ./anchor { Anchor, Found, anchor_samples, clear_radius, find_near, search
 import ./drive { Sample }
 import ./fresh { Reading }
 import ./ledger { Aligned }
-import ./placement { follows, has_at, has_twice, is_anchored, is_distinct, is_surely_at }
+import ./placement {
+  follows, has_at, has_twice, is_anchored, is_borne_out, is_distinct, is_surely_at,
+}
 
 // Two misreadings can begin alike by chance, so the last few samples of an agreement don't count.
 const margin = 8
@@ -294,6 +296,16 @@ pub fn Pool.first_feature(self, from: Int, end: Int) -> Anchor? {
 pub fn Pool.bear_out(self, feature: Anchor) -> Anchor? {
   claim if result is some(anchor) {
     feature.position <= anchor.position <= feature.position + search_radius
+  }
+
+  claim if result is some(anchor) {
+    @unaligned.last() is some(latest)
+      and is_borne_out(
+        anchor,
+        surroundings_of(feature, latest, latest.asked_start),
+        latest.serial,
+        @unaligned,
+      )
   }
 
   newest = try @unaligned.last()

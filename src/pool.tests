@@ -119,3 +119,37 @@ test "a read that has the far side both earlier and later still counts against i
   slipped = [2, 3].map(seed => speech(1700, u64(seed)) + recording[1740..] + silence(40))
   expect pool_of([recording][..] + slipped).across_damage(1696, 3000, 2) is none
 }
+
+// Reads that were asked for past the start of the disc, with no anchor to line them up.
+fn lost_pool_of(reads: [List<Sample>]) -> Pool {
+  var reader = new_reader(), pool = Pool()
+  for samples in reads { pool.add(reading_of(edit reader, samples, 1), none) }
+  pool
+}
+
+test "starting again takes two reads of all the sound around the anchor" {
+  alone = lost_pool_of([sound])
+  feature = try alone.first_feature(3588, 4000)
+  expect alone.bear_out(feature) is none
+  expect lost_pool_of([sound, sound]).bear_out(feature) == feature
+
+  // The feature is at 3000 in the read, and either read may be the one that hides a repeat.
+  expect lost_pool_of([spoiled(each(3000 - 1176, 3031 + 1176)), sound]).bear_out(feature) is none
+}
+
+test "it starts again where the later of the two has the anchor" {
+  reads = [sound, dropping(100, 40)]
+  pool = lost_pool_of(if each(true, false) { reads } else { reads.reversed() })
+  anchor = try pool.bear_out(try pool.first_feature(3588, 4000))
+  expect sound[anchor.position - 588..].starts_with(anchor.piece)
+}
+
+test "a guess comes from the newest read, even if an older one was lined up later" {
+  var reader = new_reader(), pool = Pool()
+  anchor = try Anchor.at(sound, 0, 1500)
+  pool.add(reading_of(edit reader, spoiled(1510)), anchor)
+  pool.add(reading_of(edit reader, sound), anchor)
+  pool.realign(try Anchor.at(sound, 0, 3000))
+  expect pool.aligned.size == 2
+  expect pool.best_guess(1500, 1520) == sound[1500..1520]
+}

@@ -221,7 +221,7 @@ SameDrop is Drive {
 }
 
 test "two reads that drop the same amount within a pause don't shorten it" {
-  recording = speech(5000) + silence(9000) + speech(9000, 2)
+  recording = speech(5000) + silence(each(5000, 9000)) + speech(9000, 2)
   with Drive = drive_with(recording, Faults {}) {
     var recovery = Recovery.start(16)
     progress = with Drive = SameDrop { at: 9000 } { recovery.next_region() }
