@@ -122,6 +122,36 @@ test "a drive that can't be made to read afresh recovers nothing" with scenarios
   })
 }
 
+test "--retries limits the reads of each second" with scenarios {
+  retries = each(1, 3, 20)
+  with_disc(drive.to_bytes(speech(50_000)), () => {
+    result = run_command("disc out --memory 2 --hole 0-49999 --retries {retries}")
+    expect result.stdout.lines()[1].starts_with("reads: {2 * (retries + 2)},")
+  })
+}
+
+// If an option didn't reach the drive, the other tests would be passing on an easier one.
+test "each fault that's asked for happens" with scenarios {
+  fault = each(
+    "--drops 4500 --errors 0",
+    "--drops 0 --errors 4500",
+    "--drops 0 --errors 0 --scratch 0-4999",
+  )
+  with_disc(drive.to_bytes(speech(5000)), () => {
+    expect run_command("disc out --memory 2 --retries 1 {fault}").exit_code == 1
+  })
+}
+
+test "the jitter and the seed choose where a read lands" with scenarios {
+  with_disc(drive.to_bytes(silence(6 * 44_100) + speech(9000)), () => {
+    for seed in 0..2 {
+      _ = run_command("disc out{seed} --memory 2 --drops 0 --errors 0 --seed {seed}")
+    }
+
+    expect read_file_bytes("out0/sound.raw") != read_file_bytes("out1/sound.raw")
+  })
+}
+
 test "a wrong option is refused" with scenarios {
   option =
     each("--retries 0", "--retries 65", "--jitter 257", "--drops 4501", "--hole 9-8", "--hole 9")
