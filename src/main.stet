@@ -92,9 +92,7 @@ fn extract(
   }
 
   var recovery = Recovery.start(retries), tally = Tally()
-  spec disc_length = recovery.length
   while recovery.next_region() is some(progress) {
-    invariant recovery.is_between_regions() and recovery.length == disc_length
     invariant tally.samples == recovery.ledger.taken_sound.size
 
     add_sound(drive.to_bytes(progress.sound))

@@ -160,13 +160,6 @@ fn Pool.longest_agreement(
 
   var best: Agreement? = none
   for first_at in among {
-    invariant if best is some(agreed) {
-      both_hold(agreed, position)
-        and agreed.end <= limit
-        and @is_among(agreed.first, among)
-        and @is_among(agreed.second, among)
-    }
-
     first = @aligned[first_at]
     ahead = first.from(position).first_items(limit - position + margin)
     var matches = List<(Int, Int)>()

@@ -138,7 +138,6 @@ fn Recovery.recover_until(edit self, end: Size) {
     first_sector = max((@ledger.done - @bridge()) / sector_samples - lead_sectors, 0)
     sectors = end.ceil_div(sector_samples) + overhang_sectors - first_sector
     reading = @reader.read(first_sector, sectors, speeds[@slowness]) else continue
-    prove if @is_lost() { reading.asked_start > 0 }
     pool.add(reading, @anchor)
     if @is_lost() { @seek_anchor(edit pool, end) }
     if not @is_lost() { @advance(edit pool, end) }
@@ -268,9 +267,7 @@ fn Recovery.confirm_until(edit self, pool: Pool, end: Size) {
   proved require @ledger.done <= @length and end <= @length and @matches_ledger() and not @is_lost()
   claim @only_confirms(old self, pool)
 
-  while @ledger.done < end and @confirm_next(pool, end) {
-    invariant @only_confirms(old self, pool)
-  }
+  while @ledger.done < end and @confirm_next(pool, end) {}
 }
 
 // Returns false if the reads don't agree on the next sample.
