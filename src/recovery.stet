@@ -62,7 +62,7 @@ pub fn Recovery.start(retries: Retries) -> Recovery {
 pub fn Recovery.next_region(edit self) -> Progress? {
   proved require @is_between_regions()
   claim if succeeds { @is_between_regions() }
-  claim @length == old @length
+  claim @length == old @length and @retries == old @retries
 
   // All that leaves the ledger is handed on, and each region finishes one more second.
   claim if succeeds and result is some(progress) {
@@ -86,6 +86,7 @@ pub fn Recovery.next_region(edit self) -> Progress? {
 
   claim Reader.read.calls.size <= old @retries + 2
   claim never uses Drive except [Reader.read]
+  claim never uses Ledger.confirm except [Recovery.confirm_next]
 
   if @ledger.done >= @length { return none }
   @give_up_distant_anchor()
@@ -276,6 +277,13 @@ fn Recovery.confirm_next(edit self, pool: Pool, end: Size) -> Bool {
   claim @only_confirms(old self, pool)
   claim before Pool.agreement(_, position, _, context, _) {
     position == old @ledger.done and context == old @context
+  }
+
+  claim before Ledger.confirm(_, first, second, until) {
+    last Pool.agreement returned some(agreed)
+      and first == agreed.first
+      and second == agreed.second
+      and until <= agreed.end
   }
 
   from = @ledger.done
