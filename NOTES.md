@@ -6,7 +6,8 @@
   reading: such sound is recovered, but it's listed and isn't called verified. So a disc that
   opens with more than five seconds of digital silence has all its sound listed as `shifted`.
 - **What does the drive promise?** The spec invents it and gives no figures, so we chose them.
-  README.md has them.
+  README.md has them. We also took it that its memory has a fixed size, and forgets the oldest
+  sector first. With any other kind, a few sectors from memory could pass for part of a read.
 
 ## Rules that must always hold
 1. A sample is called verified only when two separate physical reads agree on it.
@@ -27,7 +28,8 @@
 - After the anchor is given up, sound stays `unconfirmed` until two reads agree on some 2,400
   samples in a row, which they seldom do inside a scratch.
 - A span is a little wider than its damage: 8 samples before, and usually 32 to 40 after. Damage
-  within silence or repeating sound is listed until the next distinct sound.
+  within silence or repeating sound is listed until the next distinct sound, unless it hides the
+  repeats from every read. Here sound repeats if a read has it twice within 588 samples of its place.
 - If a region had no fresh read at all, it's filled with silence and listed as `unconfirmed`.
 - A drive that remembers more than 6,675 sectors is refused, since the lead-out can't empty it.
 - A folder that already has a `sound.raw` is refused, and two runs into one folder take turns.

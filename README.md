@@ -51,22 +51,54 @@ reads, and the drive's clock, which is simulated, so nothing waits.
 A full disc of 80 minutes takes about 5 seconds and under 15 MB. Memory doesn't grow with the disc.
 
 ## What's proved, and what's only tested
-Proved:
-- A sample enters the record unlisted only if two reads with different serial numbers both hold it
-  at the place where they were lined up. Every other sample is listed, and spans never overlap.
-- Each read that counts is a request of its own, made after a flush of the measured size.
-- Nothing becomes an anchor if it occurs again within 1,176 samples of the sound that it's taken
-  from. The search finds a piece exactly when it occurs just once within reach.
-- At most `--retries` + 2 reads are made for a region, apart from flushes.
-- Nothing is saved unless a check for an earlier recovery has found none.
+The numbers are those of the rules in NOTES.md. The proofs don't rule out a run that stops with an
+error, or that lists more than it has to, so it's tests that show a readable disc comes out verified.
 
-Only tested:
-- That the memory is measured rightly, and that a flush empties it.
-- That reads are lined up rightly, so that unlisted samples are the disc's own. This is tried on 300
-  generated discs of speech-like noise, hiss, clicks, tones and silence, with scratches and holes.
-- That the files say what the record does, and that the disc is never overwritten.
-- That there is at most one region for each second, that the drive slows down for damage, and that
-  no read is much longer than six seconds.
+**Verified samples, and the list (1 and 4)**
+- Proved: the regions that are handed on add up to exactly the disc's length. Each sample in them is
+  either listed, or held by two reads with different serial numbers at the place where they were
+  lined up. A sample that two reads were found to agree on is listed only as `shifted`, after the
+  position was lost. Spans are in order, and never overlap or run past the end.
+- Only tested: that the two files say what the regions do, and that whatever fails, there's never a
+  sound without its list.
 
-Indexes and sums are checked at run time. Agreement is evidence and not certainty: if separate
-reads make exactly the same mistake, it passes. That grows likelier as `--drops` gets very high.
+**The drive's memory (2)**
+- Proved: each read that counts is a request of its own. It follows a flush of as many different
+  sectors as the drive is thought to remember, and it took at least as long as its sectors need to
+  pass the laser.
+- Only tested: that the memory is measured rightly, and that a flush empties it. The rule rests on
+  these, since timing can miss an answer that's partly from memory. Each seek can hide 28 sectors.
+
+**Lining reads up (3)**
+- Proved: nothing becomes an anchor if it occurs again within 1,176 samples of the sound that it's
+  taken from. To start again after a long silence, two reads have to hold all of that sound. A read
+  is lined up only by an anchor that it holds just once within 588 samples, or by the disc's start.
+- Proved: two reads confirm a sample only if each matches the recovered sound all the way back to the
+  anchor or to a *distinct* piece, or if they go on to agree on a distinct piece that no read has
+  later. The far side of damage is such a piece too. A piece is distinct if none of the region's
+  lined-up reads has it twice within 588 samples. So if damage hides the repeats from every read, a
+  repeating piece passes.
+- Only tested: that a third read is asked for across a pause, and that all this lines reads up
+  rightly, so that unlisted samples are the disc's own. That's tried on 300 generated discs of
+  speech-like noise, hiss, clicks, tones and silence, with scratches and holes.
+
+**Retries (5)**
+- Proved: at most `retries` + 2 reads are made for a region, apart from flushes, and there's at most
+  one region for each second.
+- Only tested: that `--retries` sets that number, and that the drive slows down for damage.
+
+**The window (6)**
+- Proved: no read for a region is longer than 460 sectors, which is just over six seconds. From one
+  region to the next, the sound kept for lining reads up comes to at most eight seconds, and the
+  record keeps no sound and at most one span.
+- Only tested: that nothing else in the extractor or the drive grows, by recovering a disc of 20 MB
+  under a limit of 4 MB. The memory of the whole program was measured by hand.
+
+**Overwriting (7)**
+- Proved: no file is written but the sound and its list, and those only after checks have found that
+  there's no sound there yet, and that the list isn't the disc.
+- Only tested: that those two have the right names, and that two runs into one folder take turns.
+
+Indexes and sums are checked at run time, and so is the size of the drive's answers. Agreement is
+evidence and not certainty: if separate reads make exactly the same mistake, it passes. That grows
+likelier as `--drops` gets very high.
