@@ -57,8 +57,8 @@ error, or that lists more than it has to, so it's tests that show a readable dis
 **Verified samples, and the list (1 and 4)**
 - Proved: the regions that are handed on add up to exactly the disc's length. Each sample in them is
   either listed, or held by two reads with different serial numbers at the place where they were
-  lined up. A sample that two reads were found to agree on is listed only as `shifted`, after the
-  position was lost. Spans are in order, and never overlap or run past the end.
+  lined up. One that got in by such an agreement is listed only as `shifted`, after the position was
+  lost. Spans are in order, and never overlap or run past the end.
 - Only tested: that the two files say what the regions do, and that whatever fails, there's never a
   sound without its list.
 

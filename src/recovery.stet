@@ -87,6 +87,9 @@ pub fn Recovery.next_region(edit self) -> Progress? {
   claim Reader.read.calls.size <= old @retries + 2
   claim never uses Drive except [Reader.read]
   claim never uses Ledger.confirm except [Recovery.confirm_next]
+  claim before Recovery.start_again(_, _, anchor, _) {
+    last Pool.bear_out returned some(borne_out) and anchor == borne_out
+  }
 
   if @ledger.done >= @length { return none }
   @give_up_distant_anchor()
