@@ -206,6 +206,12 @@ test "the sound after a very long hole is found again" {
   expect outcome.spans[1].start < hole.last + 2500
 }
 
+test "reads that drop samples in a loop of sound don't cut a turn out of it" {
+  recording = speech(3000) + tone(30_000, 1200) + speech(9000, 2)
+  outcome = recovered(recording, Faults { seed: u64(each(0..4)), jitter: 100, drops: 600 }, 64)
+  expect_honest(recording, outcome)
+}
+
 // Drops the same 50 samples from the next two reads of the recording.
 type SameDrop { at: Size, left: Int = 2 }
 
