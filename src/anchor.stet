@@ -41,6 +41,16 @@ pub spec fn Anchor.is_in(self, sound: [Sample], start: Int) -> Bool {
     and occurs_only_at(@piece, sound, at, at, clear_radius)
 }
 
+// The read has the anchor where it would if it began at `start`, and nowhere else that the real one
+// could be. Landing moves that a little either way, and drops bring it any distance earlier.
+pub spec fn Anchor.allows_only(self, start: Int, samples: [Sample], asked_start: Int) -> Bool {
+  asked_start - search_radius <= start <= asked_start + search_radius
+    and occurs_at(@piece, samples, @position - start)
+    and every at in 0..=@position - asked_start + search_radius {
+      if occurs_at(@piece, samples, at) { at == @position - start }
+    }
+}
+
 // Makes an anchor of the piece at `position`, unless it repeats nearby or too little around it is
 // known to tell. `sound` begins at the position `start`.
 pub fn Anchor.at(sound: [Sample], start: Int, position: Int) -> Anchor? {
@@ -79,9 +89,7 @@ pub fn Anchor.last_in(sound: [Sample], start: Int, earliest: Int) -> Anchor? {
 
 // Returns the position at which a read really begins, given the one that it was asked for.
 pub fn Anchor.align(self, samples: [Sample], asked_start: Int) -> Int? {
-  claim if result is some(start) {
-    occurs_only_at(@piece, samples, @position - start, @position - asked_start, search_radius)
-  }
+  claim if result is some(start) { @allows_only(start, samples, asked_start) }
 
   :once(at) = find_near(@piece, samples, @position - asked_start, search_radius) else return none
   @position - at

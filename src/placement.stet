@@ -1,20 +1,14 @@
 // What may show that a read is in its place. These are the terms of the pool's claims, and none of
 // them is ever run.
-import ./anchor { Anchor, anchor_samples, clear_radius, occurs_at, occurs_only_at, search_radius }
+import ./anchor { Anchor, anchor_samples, clear_radius, occurs_at, search_radius }
 import ./drive { Sample }
 import ./fresh { Reading }
 import ./ledger { Aligned }
 
-// The read has the anchor just once within reach, or else it began at the start of the disc.
+// The anchor allows the read just this one alignment, or else it began at the start of the disc.
 pub spec fn is_anchored(reading: Reading, start: Int, anchor: Anchor?) -> Bool {
   if anchor is some(known) {
-    occurs_only_at(
-      known.piece,
-      reading.samples,
-      known.position - start,
-      known.position - reading.asked_start,
-      search_radius,
-    )
+    known.allows_only(start, reading.samples, reading.asked_start)
   } else {
     reading.asked_start == 0 and start == 0
   }

@@ -212,6 +212,20 @@ test "reads that drop samples in a loop of sound don't cut a turn out of it" {
   expect_honest(recording, outcome)
 }
 
+// The seeds are fixed, since at these rates two reads do sometimes drop the same samples.
+test "however long a loop is, drops in it never put sound out of place" {
+  var rng = random.new(u64(each(0..40)))
+  looped = tone(rng.between(5000, 60_000), 1177 + rng.below(1 << rng.between(4, 12)))
+  recording = speech(rng.below(9000)) + looped + speech(9000, 2)
+  faults = Faults { seed: rng.next(), jitter: rng.between(0, 256), drops: rng.between(300, 900) }
+  expect_honest(recording, recovered(recording, faults, 64))
+}
+
+test "a loop that's too long to be a tone doesn't lose the position, however long it lasts" {
+  looped = tone(7 * second, each(1177, 1470, 2205, 4410))
+  expect_perfect(speech(5000) + looped + speech(9000, 2), unsteady(u64(each(0..2))))
+}
+
 // Drops the same 50 samples from the next two reads of the recording.
 type SameDrop { at: Size, left: Int = 2 }
 
