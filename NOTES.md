@@ -22,6 +22,8 @@
 - A region is one second. Its reads reach back to the last anchor, so a silent or damaged second is
   also passed over by the reads for as many as five that follow.
 - Three reads have to agree across more than about a tenth of a second with no anchor.
+- Sound that loops every 1,177 samples or more keeps its position however long it lasts. A read that
+  drops samples in it is usually no use from there on, so it takes more retries than speech does.
 - The last anchor is given up after four to six seconds with no new one. All later sound is listed.
 - `shifted` sound is off by at most the jitter, unless both reads that began it had dropped samples.
   If it's late, that many samples are cut from the end of the recording.

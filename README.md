@@ -72,7 +72,8 @@ error, or that lists more than it has to, so it's tests that show a readable dis
 **Lining reads up (3)**
 - Proved: nothing becomes an anchor if it occurs again within 1,176 samples of the sound that it's
   taken from. To start again after a long silence, two reads have to hold all of that sound. A read
-  is lined up only by an anchor that it holds just once within 588 samples, or by the disc's start.
+  is lined up only by the disc's start, or by an anchor that it holds within 588 samples of where it
+  was expected, and nowhere else up to that point, however many samples it may have dropped.
 - Proved: two reads confirm a sample only if each matches the recovered sound all the way back to the
   anchor or to a *distinct* piece, or if they go on to agree on a distinct piece that no read has
   later. The far side of damage is such a piece too. A piece is distinct if none of the region's

@@ -11,7 +11,7 @@ pub const search_radius = 588
 // search can't find a look-alike in a read where the real piece was spoiled.
 pub const clear_radius = 2 * search_radius
 
-// A piece of sound that allows only one alignment. Only `Anchor.at` can make one.
+// A piece of sound that doesn't repeat nearby. Only `Anchor.at` can make one.
 pub type Anchor { pub readonly position: Int, pub readonly piece: List<Sample> }
   claim @piece.size == anchor_samples
 
@@ -92,6 +92,9 @@ pub fn Anchor.align(self, samples: [Sample], asked_start: Int) -> Int? {
   claim if result is some(start) { @allows_only(start, samples, asked_start) }
 
   :once(at) = find_near(@piece, samples, @position - asked_start, search_radius) else return none
+
+  // Drops add up without limit, so if the piece comes earlier too, this may be a later repeat.
+  if find_near(@piece, samples, 0, at) is not :once(_) { return none }
   @position - at
 }
 

@@ -13,8 +13,12 @@ test "silence and repeating sound give no anchor" {
   expect Anchor.last_in(tone(9000, each(1, 2, 31, 32, 100, 1176)), 0, 0) is none
 }
 
-test "sound that repeats too slowly to be mistaken gives one" {
-  expect Anchor.last_in(tone(9000, 1177), 0, 0) is not none
+test "a longer loop gives one, but only for a read that doesn't hold an earlier turn" {
+  looped = tone(9000, 1177)
+  anchor = try Anchor.last_in(looped, 0, 0)
+  from = anchor.position - 1176
+  expect anchor.align(looped[from..], from) == from
+  expect anchor.align(looped[from - 1..], from) is none
 }
 
 test "the last anchor before a silence is at the very end of the sound" {

@@ -10,9 +10,12 @@ part recovery_state
 
 const region_samples = sectors_per_second * sector_samples
 
-// A read covers this many extra sectors before and after what it's for. Wherever it lands, that
-// leaves room to search for an anchor, and to choose one for the next region.
-const lead_sectors = 4
+// A read begins this many sectors before its anchor's. That's enough wherever it lands, and more
+// could take in an earlier repeat of the anchor, which would make the read useless.
+const lead_sectors = 1
+
+// Extra sectors that leave room to choose an anchor: before a region that has none, and after each.
+const lost_lead_sectors = 4
 const overhang_sectors = 6
 
 // Reads reach back this far to their anchor, across silence or damage. Any further, and the anchor
@@ -139,7 +142,8 @@ fn Recovery.recover_until(edit self, end: Size) {
     is_retry = attempt >= @quorum()
     if is_retry { @slowness = min(@slowness + 1, speeds.size - 1) }
 
-    first_sector = max((@ledger.done - @bridge()) / sector_samples - lead_sectors, 0)
+    lead = if @is_lost() { lost_lead_sectors } else { lead_sectors }
+    first_sector = max((@ledger.done - @bridge()) / sector_samples - lead, 0)
     sectors = end.ceil_div(sector_samples) + overhang_sectors - first_sector
     reading = @reader.read(first_sector, sectors, speeds[@slowness]) else continue
     pool.add(reading, @anchor)
