@@ -1,7 +1,7 @@
 // These tests run the real main on a simulated machine.
 import server/scenarios {
-  CommandResult, check_all_or_nothing, check_concurrent, read_file, read_file_bytes, run_command,
-  write_file,
+  CommandResult, check_all_or_nothing, check_concurrent, main_host, read_file, read_file_bytes,
+  run_command, write_file,
 }
 import system { FakeDisk }
 import ./bench { drive_with }
@@ -31,6 +31,19 @@ test "an earlier recovery is never overwritten" with scenarios {
     write_file("other", "efgh")
     expect run_command("other out") == refusal("that folder already holds a recovery")
     expect read_file_bytes("out/sound.raw") == sound and sound?.size == 4
+    expect read_file("out/doubts.txt") == "0-0 unconfirmed 0:00.000\n"
+  })
+}
+
+test "nor is its list, after its sound has been given another name" with scenarios {
+  with_disc("abcd", () => {
+    _ = run_command("disc out --hole 0-0")
+    main_host().edit_disk(disk => {
+      disk.files["out/interview.raw"] =
+        disk.files.swap_remove("out/sound.raw") else panic("no sound")
+    })
+
+    expect run_command("disc out").exit_code == 2
     expect read_file("out/doubts.txt") == "0-0 unconfirmed 0:00.000\n"
   })
 }

@@ -31,3 +31,11 @@ for name in sound.raw doubts.txt; do
   test "$code" = 2
   cmp disc.raw original.raw
 done
+
+# Nor through a link to an earlier recovery.
+"$PROGRAM" disc.raw nested/earlier
+ln -s earlier/sound.raw nested/doubts.txt
+code=0
+"$PROGRAM" disc.raw nested || code=$?
+cmp disc.raw nested/earlier/sound.raw
+test "$code" = 2
