@@ -68,6 +68,9 @@ fn save_recovery(disc_path: Path, sound_path: Path, doubts_path: Path, retries: 
       and (path == sound_path or path == doubts_path)
   }
 
+  // A save replaces what has the name, or what a link of that name leads to, so it has to be free.
+  claim before io.save_with(path, _, _) { last io.exists(path) returned false }
+
   if io.exists(sound_path) { fail Refusal.already_recovered }
   if io.is_same_file(disc_path, doubts_path) { fail Refusal.would_harm_disc }
 
