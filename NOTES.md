@@ -34,6 +34,7 @@
   repeats from every read. Here sound repeats if a read has it twice within 588 samples of its place.
 - If a region had no fresh read at all, it's filled with silence and listed as `unconfirmed`.
 - A drive that remembers more than 6,675 sectors is refused, since the lead-out can't empty it.
-- A folder that already has a `sound.raw` is refused, and two runs into one folder take turns.
-- `doubts.txt` is saved before `sound.raw`. A run that's stopped between them leaves just the list,
-  and the next run replaces it.
+- A folder that has the `sound.raw` or the `doubts.txt` of a finished run is refused, and two runs
+  into one folder take turns.
+- The sound is called `sound.unfinished` until its list has been saved. A run that's stopped may
+  leave that, a list beside it, or hidden `.saving~` files. The next run into the folder removes them.

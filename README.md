@@ -96,9 +96,10 @@ error, or that lists more than it has to, so it's tests that show a readable dis
   under a limit of 4 MB. The memory of the whole program was measured by hand.
 
 **Overwriting (7)**
-- Proved: no file is written but the sound and its list, and those only after checks have found that
-  there's no sound there yet, and that the list isn't the disc.
-- Only tested: that those two have the right names, and that two runs into one folder take turns.
+- Proved: no file is written but the sound and its list, and only under names that were found to be
+  free. Nothing is removed but an unfinished sound and the list beside it, and never the disc.
+- Only tested: that the files have the right names, and that two runs into one folder take turns.
+  Another program that makes a `doubts.txt` or `sound.unfinished` there during a run isn't noticed.
 
 Indexes and sums are checked at run time, and so is the size of the drive's answers. Agreement is
 evidence and not certainty: if separate reads make exactly the same mistake, it passes. That grows

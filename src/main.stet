@@ -46,40 +46,80 @@ fn Options.faults(self) -> Faults {
 
 table Refusal       | message: LogLine {
   already_recovered | "that folder already holds a recovery"
-  would_harm_disc   | "the list of doubts would overwrite the disc"
+  already_listed    | "that folder already holds a list of doubts"
+  would_harm_disc   | "the recovery would overwrite the disc"
 }
 
-// No file is written except by `save_recovery`, and only once the folder's lock has been taken.
-claim never uses files except [files.read, io.make_folders, io.lock, save_recovery]
-claim before save_recovery(_, _, _, _) { io.lock returned _ }
+// The sound is saved as the draft, and only gets its own name once its list has been saved. So a
+// sound never lacks its list, and a list with no draft beside it is that of a finished recovery.
+data Outputs { sound: Path, doubts: Path, draft: Path }
+
+// No other function changes a file, and these two only do once the folder's lock has been taken.
+claim never uses files except [
+  files.read,
+  io.make_folders,
+  io.lock,
+  discard_unfinished,
+  save_recovery,
+]
+
+claim before discard_unfinished(_, _) { io.lock returned _ }
+claim before save_recovery(_, _) { io.lock returned _ }
 
 fn recover(options: Options) -> Tally {
   folder = options.folder.path()
+  outputs = Outputs {
+    sound: "{folder}/sound.raw",
+    doubts: "{folder}/doubts.txt",
+    draft: "{folder}/sound.unfinished",
+  }
+
   io.make_folders(folder)
   _lock = io.lock("{folder}/")
-  save_recovery(options.disc.path(), "{folder}/sound.raw", "{folder}/doubts.txt", options.retries)
+  discard_unfinished(options.disc.path(), outputs)
+  save_recovery(outputs, options.retries)
 }
 
-fn save_recovery(disc_path: Path, sound_path: Path, doubts_path: Path, retries: Retries) -> Tally {
-  claim never uses files except [files.read, io.save_with]
-  claim before io.save_with(path, _, _) {
-    last io.exists(sound_path) returned false
-      and last io.is_same_file(disc_path, doubts_path) returned false
-      and (path == sound_path or path == doubts_path)
+// Removes what's left of a run that was stopped before it named its sound.
+fn discard_unfinished(disc_path: Path, outputs: Outputs) {
+  claim never uses files except [files.read, io.remove]
+  claim before io.remove(path, _) {
+    (path == outputs.doubts or path == outputs.draft)
+      and last io.is_same_file(disc_path, path) returned false
+      and io.exists(outputs.draft) returned true
+      and last io.exists(outputs.sound) returned false
+  }
+
+  if io.is_same_file(disc_path, outputs.doubts) or io.is_same_file(disc_path, outputs.draft) {
+    fail Refusal.would_harm_disc
+  }
+
+  if io.exists(outputs.draft) and not io.exists(outputs.sound) {
+    io.remove(outputs.doubts)  // This comes first, or a stop could leave it looking finished.
+    io.remove(outputs.draft)
+  }
+}
+
+fn save_recovery(outputs: Outputs, retries: Retries) -> Tally {
+  claim never uses files except [files.read, io.save_with, io.rename_new]
+  claim before io.save_with(path, _, _) { path == outputs.draft or path == outputs.doubts }
+  claim before io.rename_new(from, to, _) {
+    from == outputs.draft and to == outputs.sound and io.save_with(outputs.doubts) returned _
   }
 
   // A save replaces what has the name, or what a link of that name leads to, so it has to be free.
   claim before io.save_with(path, _, _) { last io.exists(path) returned false }
 
-  if io.exists(sound_path) { fail Refusal.already_recovered }
-  if io.is_same_file(disc_path, doubts_path) { fail Refusal.would_harm_disc }
+  if io.exists(outputs.sound) or io.exists(outputs.draft) { fail Refusal.already_recovered }
+  if io.exists(outputs.doubts) { fail Refusal.already_listed }
 
-  // The list is saved first, so whatever goes wrong, there's never a sound file without its list.
+  // The inner save finishes first.
   var tally = Tally(), summary = ""
-  io.save_with(sound_path, add_sound => io.save_with(doubts_path, add_doubt => {
+  io.save_with(outputs.doubts, add_doubt => io.save_with(outputs.draft, add_sound => {
     (tally, summary) = extract(retries, add_sound, add_doubt)
   }))
 
+  io.rename_new(outputs.draft, outputs.sound)
   Console.print(summary)
   tally
 }

@@ -43,8 +43,18 @@ test "nor is its list, after its sound has been given another name" with scenari
         disk.files.swap_remove("out/sound.raw") else panic("no sound")
     })
 
-    expect run_command("disc out").exit_code == 2
+    expect run_command("disc out") == refusal("that folder already holds a list of doubts")
     expect read_file("out/doubts.txt") == "0-0 unconfirmed 0:00.000\n"
+  })
+}
+
+test "what a stopped run left is replaced" with scenarios {
+  with_disc("abcd", () => {
+    write_file("out/sound.unfinished", "efgh")
+    write_file("out/doubts.txt", "0-0 unconfirmed 0:00.000\n")
+    expect run_command("disc out").exit_code == 0
+    expect read_file("out/sound.raw") == "abcd" and read_file("out/doubts.txt") == ""
+    expect read_file("out/sound.unfinished") is none
   })
 }
 
@@ -113,10 +123,10 @@ test "sound after a long silence isn't counted as verified" with scenarios {
 }
 
 test "the disc is never overwritten" with scenarios {
-  scenarios.run(main, autostart: false, files: [("out/doubts.txt", "abcd")], () => {
-    expect run_command("out/doubts.txt out")
-      == refusal("the list of doubts would overwrite the disc")
-    expect read_file("out/doubts.txt") == "abcd"
+  path = each("out/doubts.txt", "out/sound.unfinished")
+  scenarios.run(main, autostart: false, files: [(path, "abcd")], () => {
+    expect run_command("{path} out") == refusal("the recovery would overwrite the disc")
+    expect read_file(path) == "abcd"
   })
 }
 
@@ -181,6 +191,7 @@ test "two runs into one folder take turns" with scenarios {
 test "whatever fails, the sound is saved whole or not at all" with scenarios {
   with_disc("abcd", () => check_all_or_nothing("disc out --memory 1", ignored_files: [
     "out/doubts.txt",
+    "out/sound.unfinished",
   ]))
 }
 
@@ -188,9 +199,10 @@ test "whatever fails, the sound is saved whole or not at all" with scenarios {
 test "whatever fails, there's never a sound without its list"
     with Fs, Disk, FileInfo, FileControl = FakeDisk.new() {
   with Drive = drive_with([7], Faults { holes: [Stretch { first: 0, last: 0 }] }) {
-    change = each(0..20)
+    change = each(0..30)
     if each(true, false) { Disk.power_loss_after = change } else { Fs.failing_changes = [change] }
-    _ = save_recovery("disc", "sound.raw", "doubts.txt", 1) catch _ {}
+    outputs = Outputs { sound: "sound.raw", doubts: "doubts.txt", draft: "draft" }
+    _ = save_recovery(outputs, 1) catch _ {}
   }
 
   Disk.restart(each(0..4))

@@ -21,9 +21,9 @@ test "$last" -le 301100
 cmp -n $((first * 4)) disc.raw holed/sound.raw
 cmp -i $((last * 4 + 4)) disc.raw holed/sound.raw
 
-# Nothing is saved through a link to the disc, under either name.
+# Nothing is saved through a link to the disc, under any of the names.
 cp disc.raw original.raw
-for name in sound.raw doubts.txt; do
+for name in sound.raw doubts.txt sound.unfinished; do
   mkdir "linked-$name"
   ln -s ../disc.raw "linked-$name/$name"
   code=0
@@ -39,3 +39,9 @@ code=0
 "$PROGRAM" disc.raw nested || code=$?
 cmp disc.raw nested/earlier/sound.raw
 test "$code" = 2
+
+# Links that look like a stopped run's files are removed, and what they lead to is kept.
+ln -s earlier/sound.raw nested/sound.unfinished
+"$PROGRAM" disc.raw nested
+cmp disc.raw nested/earlier/sound.raw
+cmp disc.raw nested/sound.raw
