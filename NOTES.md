@@ -5,6 +5,14 @@
   reads can agree on the sound while nothing tells exactly where it lies. We took the cautious
   reading: such sound is recovered, but it's listed and isn't called verified. So a disc that
   opens with more than five seconds of digital silence has all its sound listed as `shifted`.
+- **Are two reads enough, when both can make the same mistake?** The spec says two, so two it is,
+  except across a long pause. Asking for three everywhere would make each of these far rarer, but
+  take half as many reads again, and list more of a bad scratch. Each can end with exit code 0:
+  - Two reads drop as many samples in a pause of under a tenth of a second, and all later sound
+    comes that much early. With 80 such pauses, that was 35 of 3,000 runs at `--drops 120`, 2 at
+    `--drops 30`, and none at the default.
+  - Two reads make up the same value for a hole of just one sample. That was 1 run in 260 with the
+    default options, and 1 in 27 with `--retries 64`.
 - **What does the drive promise?** The spec invents it and gives no figures, so we chose them.
   README.md has them. We also took it that its memory has a fixed size, and forgets the oldest
   sector first. With any other kind, a few sectors from memory could pass for part of a read.

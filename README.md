@@ -48,7 +48,8 @@ reads, and the drive's clock, which is simulated, so nothing waits.
 3. It takes one second at a time. Each retry is slower, and after `--retries` of them it lists what's
    left and goes on (src/recovery.stet, src/ledger.stet).
 
-A full disc of 80 minutes takes about 5 seconds and under 15 MB. Memory doesn't grow with the disc.
+A full disc of 80 minutes takes about 5 seconds and under 15 MB. Memory doesn't grow with the disc,
+but damage in a long silence can take about 1 MB for each retry that's allowed.
 
 ## What's proved, and what's only tested
 The numbers are those of the rules in NOTES.md. The proofs don't rule out a run that stops with an
@@ -78,10 +79,12 @@ error, or that lists more than it has to, so it's tests that show a readable dis
   anchor or to a *distinct* piece, or if they go on to agree on a distinct piece that no read has
   later. The far side of damage is such a piece too. A piece is distinct if none of the region's
   lined-up reads has it twice within 588 samples. So if damage hides the repeats from every read, a
-  repeating piece passes.
+  repeating piece passes. A drop within a pause leaves no trace, so this doesn't rule out that both
+  reads slipped there by the same amount.
 - Only tested: that a third read is asked for across a pause, and that all this lines reads up
   rightly, so that unlisted samples are the disc's own. That's tried on 300 generated discs of
-  speech-like noise, hiss, clicks, tones and silence, with scratches and holes.
+  speech-like noise, hiss, clicks, tones and silence, with scratches, holes and up to 15 drops a
+  minute, and on 40 with a loop and hundreds of drops a minute.
 
 **Retries (5)**
 - Proved: at most `retries` + 2 reads are made for a region, apart from flushes, and there's at most
@@ -103,4 +106,4 @@ error, or that lists more than it has to, so it's tests that show a readable dis
 
 Indexes and sums are checked at run time, and so is the size of the drive's answers. Agreement is
 evidence and not certainty: if separate reads make exactly the same mistake, it passes. That grows
-likelier as `--drops` gets very high.
+likelier with `--drops` and with `--retries`. NOTES.md gives the cases that have been seen.
