@@ -45,4 +45,4 @@
 - A folder that has the `sound.raw` or the `doubts.txt` of a finished run is refused, and two runs
   into one folder take turns.
 - The sound is called `sound.unfinished` until its list has been saved. A run that's stopped may
-  leave that, a list beside it, or hidden `.saving~` files. The next run into the folder removes them.
+  leave that, a list beside it, or hidden `.saving~` files. The next run there removes them.

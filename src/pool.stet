@@ -83,6 +83,7 @@ pub fn Pool.realign(edit self, anchor: Anchor) {
   }
 
   for edit each_read in @aligned {
+    if each_read.holds(anchor.piece, anchor.position) { continue }  // This saves a long search.
     if start_of(each_read.reading, anchor) is some(start) { each_read.start = start }
   }
 
