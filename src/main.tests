@@ -5,7 +5,7 @@ import server/scenarios {
 }
 import system { FakeDisk }
 import ./bench { drive_with }
-import ./sounds { silence, speech }
+import ./sounds { counting, silence, speech }
 
 fn with_disc(contents: [u8], scene: fn()) {
   scenarios.run(main, autostart: false, files: [("disc", contents)], scene)
@@ -120,6 +120,32 @@ test "sound after a long silence isn't counted as verified" with scenarios {
       == "220500-264627 unanchored 0:05.000\n264628-273599 shifted 0:06.000\n"
     expect result.stdout.lines()[2] == "verified: 220500 of 273600 samples"
   })
+}
+
+// The counting disc, with `pause` put in at sample 3000.
+fn counting_disc(pause: [u8] = []) -> List<u8> {
+  drive.to_bytes(counting()[..3000]) + pause + drive.to_bytes(counting()[3000..])
+}
+
+// Returns the summary of a run that has to verify the whole disc.
+fn expect_exact(contents: [u8], options: Str) -> Text {
+  result = run_command("disc out {options}")
+  expect result.exit_code == 0
+  expect read_file("out/doubts.txt") == ""
+  expect read_file_bytes("out/sound.raw")?.common_prefix(contents).size == contents.size
+  expect read_file_bytes("out/sound.raw")?.size == contents.size
+  result.stdout
+}
+
+test "a pause doesn't move the sound after it" with scenarios {
+  (pause, options) = each(
+    ("\0".repeat(4 * 3000), "--drops 300 --seed 3678"),
+    ("\0".repeat(4 * 588), "--drops 600 --seed 6089"),
+    ("abcdefgh".repeat(1000), "--drops 200 --seed 4022"),
+    ("\0".repeat(4 * 3000), "--jitter 0 --drops 0 --errors 0 --retries 1"),
+  )
+  contents = counting_disc(pause)
+  with_disc(contents, () => { _ = expect_exact(contents, options) })
 }
 
 test "the disc is never overwritten" with scenarios {

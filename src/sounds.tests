@@ -26,3 +26,8 @@ pub fn clicks(length: Size, seed: u64) -> List<Sample> {
   var rng = random.new(seed)
   List.filled_by(length, _ => u32(Int(rng.below(1500) == 0)))
 }
+
+// The text "000000010002…5999", in which each number is one sample.
+pub fn counting() -> List<Sample> {
+  List.filled_by(6000, at => at.zero_pad(4).bytes.le32(0) else panic("it has four digits"))
+}
