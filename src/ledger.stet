@@ -20,6 +20,9 @@ pub fn Aligned.between(self, from: Int, end: Int) -> [Sample] {
   @reading.samples[from - @start..end - @start]
 }
 
+// Returns none if the read doesn't reach that far.
+pub fn Aligned.sample_at(self, position: Int) -> Sample? { @reading.samples.get(position - @start) }
+
 // Returns false, too, if the read doesn't reach that far.
 pub fn Aligned.holds(self, piece: [Sample], position: Int) -> Bool {
   @reading.samples.slice(position - @start, position - @start + piece.size) == piece

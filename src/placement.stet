@@ -26,6 +26,21 @@ pub spec fn has_at(holder: Aligned, piece: [Sample], position: Int) -> Bool {
   occurs_at(piece, holder.reading.samples, position - holder.start)
 }
 
+// Three separate reads have the sample at `position`.
+pub spec fn is_in_three(reads: [Aligned], sample: Sample, position: Int) -> Bool {
+  any first in reads {
+    first.sample_at(position) == sample and any second in reads {
+      second.sample_at(position) == sample
+        and second.reading.serial != first.reading.serial
+        and any third in reads {
+          third.sample_at(position) == sample
+            and third.reading.serial != first.reading.serial
+            and third.reading.serial != second.reading.serial
+        }
+    }
+  }
+}
+
 // No read has the piece in two places within reach of `position`.
 pub spec fn is_distinct(reads: [Aligned], piece: [Sample], position: Int) -> Bool {
   every holder in reads { not has_twice(holder, piece, position) }

@@ -4,6 +4,8 @@ import ./anchor { Anchor, anchor_samples, clear_radius, search_radius }
 import ./drive { Drive, Sample, Speed, sector_samples, sectors_per_second, top_speed }
 import ./fresh { Reader }
 import ./ledger { Doubt, Ledger, Span }
+import ./pause { follows_pause }
+import ./placement { is_in_three }
 import ./pool { Pool }
 
 part recovery_state
@@ -291,6 +293,13 @@ fn Recovery.confirm_next(edit self, pool: Pool, end: Size) -> Bool {
       and first == agreed.first
       and second == agreed.second
       and until <= agreed.end
+  }
+
+  // Two reads alone never go on through a pause, or say where it ends.
+  claim every at in (old @context).size..@context.size {
+    if follows_pause(@context, at) {
+      is_in_three(pool.aligned, @context[at], @context_start() + at)
+    }
   }
 
   from = @ledger.done

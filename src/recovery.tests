@@ -13,26 +13,43 @@ const second = 44_100
 
 data Request { first_sector: Size, sectors: Size, speed: Speed }
 
-// Notes each request for the recording, as opposed to the lead-out.
-type Spy { requests: List<Request> = [] }
+// What one of each region's reads, counted from 0, gets wrong at the position `at`. It's for a
+// drive with no jitter or drops of its own.
+data Mistake { attempt: Size, at: Size, dropped: Size }
+
+// Notes each request for the recording, as opposed to the lead-out, and makes the mistakes.
+type Spy { mistakes: List<Mistake>, requests: List<Request> = [] }
 
 Spy is Drive {
   forward length, clock
 
   fn read(edit self, first_sector: Size, sectors: Size, speed: Speed) -> Drive.read {
-    if first_sector * 588 < Drive.length() {
-      @requests.push(Request { first_sector, sectors, speed })
+    if first_sector * 588 >= Drive.length() { return Drive.read(first_sector, sectors, speed) }
+    mistakes = @mistakes.filter(mistake => mistake.attempt == @requests.size)
+    @requests.push(Request { first_sector, sectors, speed })
+    if mistakes.is_empty() { return Drive.read(first_sector, sectors, speed) }
+
+    :sound(whole) = Drive.read(first_sector, sectors + 1, speed) else panic("the disc is readable")
+    var samples = whole
+    for mistake in mistakes {
+      at = mistake.at - first_sector * 588
+      if 0 <= at < sectors * 588 { samples.remove_range(at, at + mistake.dropped) }
     }
 
-    Drive.read(first_sector, sectors, speed)
+    :sound(samples[..sectors * 588])
   }
 }
 
 // `regions` has the requests that were made for each region.
 data Outcome { sound: List<Sample> = [], spans: List<Span> = [], regions: List<List<Request>> = [] }
 
-fn recovered(recording: [Sample], faults: Faults, retries: Retries = 16) -> Outcome {
-  var outcome = Outcome {}, spy = Spy {}
+fn recovered(
+  recording: [Sample],
+  faults: Faults,
+  retries: Retries = 16,
+  mistakes: [Mistake] = [],
+) -> Outcome {
+  var outcome = Outcome {}, spy = Spy { mistakes }
   with Drive = drive_with(recording, faults) {
     var recovery = Recovery.start(retries)
     loop {
@@ -226,28 +243,66 @@ test "a loop that's too long to be a tone doesn't lose the position, however lon
   expect_perfect(speech(5000) + looped + speech(9000, 2), unsteady(u64(each(0..2))))
 }
 
-// Drops the same 50 samples from the next two reads of the recording.
-type SameDrop { at: Size, left: Int = 2 }
+test "two reads that drop the same amount within a pause don't shorten it" {
+  recording = speech(5000) + silence(each(5000, 9000)) + speech(9000, 2)
+  mistakes = [0, 1].map(attempt => Mistake { attempt, at: 9000, dropped: 50 })
+  outcome = recovered(recording, Faults {}, 16, mistakes)
+  expect outcome.spans == []
+  expect outcome.sound.common_prefix(recording).size == recording.size
+}
 
-SameDrop is Drive {
-  forward length, clock
+type Place = at_start | within_second | over_boundary | in_shifted_sound | at_end
 
-  fn read(edit self, first_sector: Size, sectors: Size, speed: Speed) -> Drive.read {
-    if first_sector > 0 or @left == 0 { return Drive.read(first_sector, sectors, speed) }
-    @left -= 1
-    :sound(whole) = Drive.read(0, sectors + 1, speed) else panic("the disc is readable")
-    :sound(whole[..@at] + whole[@at + 50..sectors * 588 + 50])
+// Two of the first three reads drop the same number of whole turns from a pause, each at a place of
+// its own. Every other case has a hole in the pause as well, which can hide how long it is.
+fn expect_any_pause_is_kept(place: Place, seed: u64) {
+  var rng = random.new(seed)
+  length = 588 + rng.below(1 << rng.between(0, 12))
+  period = min(1 + rng.below(1 << rng.between(0, 10)), 256)
+  turns = if rng.below(2) == 0 { 256 / period } else { rng.between(1, 256 / period) }
+  before = match place {
+    :at_start => List<Sample>()
+    :within_second | :at_end => speech(rng.between(1, 9000))
+    :over_boundary => speech(second - rng.below(length))
+    :in_shifted_sound => silence(6 * second) + speech(rng.between(3000, 9000))
+  }
+
+  after = speech(if place is :at_end { rng.between(1, 40) } else { 6000 }, 2)
+  recording = before + (if period == 1 { silence(length) } else { tone(length, period) }) + after
+  hole = before.size + rng.below(length)
+  holes = List.filled(Int(seed % 2), Stretch { first: hole, last: hole + rng.below(20) })
+  mistakes = [0, rng.between(1, 2)].map(attempt => Mistake {
+    attempt,
+    at: before.size + rng.between(0, length - turns * period),
+    dropped: turns * period,
+  })
+
+  // If the third read dropped more, nothing shows that the other two dropped any.
+  retries = if rng.below(2) == 0 { 16 } else { 1 }
+  other = Mistake { attempt: 3 - mistakes[1].attempt, at: before.size, dropped: 300 }
+  outcome = recovered(
+    recording,
+    Faults { seed, holes },
+    retries,
+    mistakes + List.filled(rng.below(2), other),
+  )
+
+  // With no jitter, even shifted sound is in its place.
+  var expected = copy recording
+  for span in outcome.spans.filter(span => span.doubt != :shifted) {
+    expected[span.start..span.end].copy_from(outcome.sound[span.start..span.end])
+  }
+
+  expect outcome.sound.common_prefix(expected).size == recording.size
+  expect_bounded(recording, outcome, retries)
+  if retries == 16 and holes.is_empty() {
+    expect outcome.spans.all(span => span.doubt != :unconfirmed)
   }
 }
 
-test "two reads that drop the same amount within a pause don't shorten it" {
-  recording = speech(5000) + silence(each(5000, 9000)) + speech(9000, 2)
-  with Drive = drive_with(recording, Faults {}) {
-    var recovery = Recovery.start(16)
-    progress = with Drive = SameDrop { at: 9000 } { recovery.next_region() }
-    expect progress?.spans == []
-    expect progress?.sound.common_prefix(recording).size == recording.size
-  }
+test "wherever a pause lies, two reads that shorten it alike don't move what follows" {
+  set_time_limit(120s)
+  expect_any_pause_is_kept(each(Place.all), u64(each(0..60)))
 }
 
 // Every answer seems to take no time, as one from memory does.
