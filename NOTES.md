@@ -25,11 +25,15 @@
 5. No region of an aging disc is retried more often than was allowed.
 6. Only a small window of the recording is held at once, however long it is.
 7. Neither the disc nor an earlier recovery is ever overwritten.
+8. Two reads alone never carry the position across a pause: 588 samples or more of silence, or of
+   sound that repeats every 256 samples or fewer.
 
 ## Other rules
 - A region is one second. Its reads reach back to the last anchor, so a silent or damaged second is
   also passed over by the reads for as many as five that follow.
-- Three reads have to agree across more than about a tenth of a second with no anchor.
+- A pause that reads show as 332 samples or more takes three, since a drop of 256 leaves that much of
+  588. So does the far side of an `unconfirmed` span, which may hide a pause, and any stretch of more
+  than about a tenth of a second with no anchor.
 - Sound that loops every 1,177 samples or more keeps its position however long it lasts. A read that
   drops samples in it is usually no use from there on, so it takes more retries than speech does.
 - The last anchor is given up after four to six seconds with no new one. All later sound is listed.

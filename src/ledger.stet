@@ -127,6 +127,11 @@ pub fn Ledger.guess(edit self, samples: [Sample], reason: Doubt) {
   @done += samples.size
 }
 
+// Whether the last sample is listed as `unconfirmed`.
+pub fn Ledger.ends_unconfirmed(self) -> Bool {
+  @spans.last() is some(last) and last.end == @done and last.doubt == :unconfirmed
+}
+
 pub fn Ledger.lose_position(edit self) {
   claim identical(self, Ledger { ..old self, is_adrift: true })
 

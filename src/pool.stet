@@ -4,13 +4,16 @@ import ./drive { Sample }
 import ./fresh { Reading }
 import ./ledger { Aligned }
 import ./placement {
-  follows, has_at, has_twice, is_anchored, is_borne_out, is_distinct, is_surely_at,
+  follows, has_at, has_twice, is_anchored, is_borne_out, is_distinct, is_in_three, is_surely_at,
 }
 
 // Two misreadings can begin alike by chance, so the last few samples of an agreement don't count.
 const margin = 8
 
 const resume_step = 8  // The far side of a hole is looked for at every so many samples.
+
+// How many separate reads have to agree.
+pub type Quorum = Int where 2 <= it <= 3
 
 pub type Pool {
   pub readonly aligned: List<Aligned> = [],  // The newest is last.
@@ -42,6 +45,12 @@ spec fn both_hold(agreed: Agreement, from: Int) -> Bool {
   samples = agreed.first.reading.samples
   start <= from < agreed.end <= start + samples.size
     and has_at(agreed.second, samples[from - start..agreed.end - start], from)
+}
+
+spec fn three_hold(reads: [Aligned], agreed: Agreement, from: Int) -> Bool {
+  every at in from..agreed.end {
+    agreed.first.sample_at(at) is some(sample) and is_in_three(reads, sample, at)
+  }
 }
 
 pub fn Pool.new() -> Pool { Pool {} }
@@ -98,16 +107,17 @@ pub fn Pool.agreement(
   position: Int,
   limit: Int,
   context: [Sample],
-  quorum: Int,
+  quorum: Quorum,
 ) -> Agreement? {
   from self
-  require quorum >= 2
   claim if result is some(agreed) {
     both_hold(agreed, position)
       and agreed.end <= limit
       and @aligned.has(agreed.first)
       and @aligned.has(agreed.second)
   }
+
+  claim if result is some(agreed) and quorum == 3 { three_hold(@aligned, agreed, position) }
 
   // Silence or repeating sound is never all that shows the two reads to be in place.
   claim if result is some(agreed) {
@@ -149,7 +159,7 @@ fn Pool.longest_agreement(
   among: [Int],
   position: Int,
   limit: Int,
-  quorum: Int,
+  quorum: Quorum,
 ) -> Agreement? {
   from self
   claim if result is some(agreed) {
@@ -158,6 +168,8 @@ fn Pool.longest_agreement(
       and @is_among(agreed.first, among)
       and @is_among(agreed.second, among)
   }
+
+  claim if result is some(agreed) and quorum == 3 { three_hold(@aligned, agreed, position) }
 
   var best: Agreement? = none
   for first_at in among {
@@ -181,11 +193,13 @@ fn Pool.longest_agreement(
 
     // Of the reads that agree with this one for longest, the last that's needed sets the end.
     matches.sort_by(((length, _)) => -length)
-    (length, second_at) = matches.get(quorum - 2) else continue
+    (_, second_at) = matches.first() else continue
+    second = @aligned[second_at]
+    (length, _) = matches.first_where(
+      ((_, at)) => quorum == 2 or @aligned[at].reading.serial != second.reading.serial
+    ) else continue
     end = position + length - margin
-    if end > (best?.end else position) {
-      best = Agreement { first, second: @aligned[second_at], end }
-    }
+    if end > (best?.end else position) { best = Agreement { first, second, end } }
   }
 
   best
@@ -237,7 +251,7 @@ fn place_of(piece: [Sample], holder: Aligned, expected: Int) -> Int? {
 
 // Finds where the reads agree again after damage. Returns one read's samples from `from` to the end
 // of the first piece that they agree on, which is then the context for going on.
-pub fn Pool.across_damage(self, from: Int, end: Int, quorum: Int) -> [Sample]? {
+pub fn Pool.across_damage(self, from: Int, end: Int, quorum: Quorum) -> [Sample]? {
   claim if result is some(samples) {
     anchor_samples <= samples.size <= end - from
       and (any holder in @aligned { has_at(holder, samples, from) })
@@ -266,7 +280,7 @@ pub fn Pool.across_damage(self, from: Int, end: Int, quorum: Int) -> [Sample]? {
 // Nothing within damage shows whether a read dropped samples there, and among many retries, two may
 // drop as many. But a drop only ever brings sound earlier. So a piece is only trusted if no read
 // has it later.
-fn Pool.is_sure_of(self, piece: [Sample], position: Int, quorum: Int) -> Bool {
+fn Pool.is_sure_of(self, piece: [Sample], position: Int, quorum: Quorum) -> Bool {
   claim if result and is_distinct(@aligned, piece, position) {
     is_surely_at(@aligned, piece, position, quorum)
   }

@@ -27,13 +27,16 @@ test "one read isn't an agreement, even if it's added twice" {
   reading = reading_of(edit reader, sound)
   for _ in 0..2 { pool.add(reading, none) }
   expect pool.agreement(0, sound.size, [], 2) is none
+
+  pool.add(reading_of(edit reader, sound), none)
+  expect pool.agreement(0, sound.size, [], 3) is none
 }
 
 test "the longest agreement wins, less its margin" {
   pool = pool_of([spoiled(900), spoiled(100), spoiled(500)])
   expect pool.agreement(0, sound.size, [], 2)?.end == 500 - margin
   expect pool.agreement(0, sound.size, [], 3)?.end == 100 - margin
-  expect pool.agreement(0, sound.size, [], 4) is none
+  expect pool_of([sound, sound]).agreement(0, sound.size, [], 3) is none
   expect pool.agreement(0, 300, [], 2)?.end == 300
 }
 

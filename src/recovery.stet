@@ -4,9 +4,9 @@ import ./anchor { Anchor, anchor_samples, clear_radius, search_radius }
 import ./drive { Drive, Sample, Speed, sector_samples, sectors_per_second, top_speed }
 import ./fresh { Reader }
 import ./ledger { Doubt, Ledger, Span }
-import ./pause { follows_pause }
+import ./pause { first_after_pause, follows_pause }
 import ./placement { is_in_three }
-import ./pool { Pool }
+import ./pool { Pool, Quorum }
 
 part recovery_state
 
@@ -199,9 +199,10 @@ fn Recovery.is_anchor_too_far(self) -> Bool {
   @bridge() > if is_clear_ahead { max_bridge } else { max_bridge + region_samples }
 }
 
-// How many reads have to agree.
-fn Recovery.quorum(self) -> Int {
-  if @bridge() > long_bridge { 3 } else { 2 }
+// How many reads have to agree on the next sample. Damage may hide a pause, so it counts as one.
+fn Recovery.quorum(self) -> Quorum {
+  is_after_pause = first_after_pause(@context, @context.size) is not none
+  if @bridge() > long_bridge or is_after_pause or @ledger.ends_unconfirmed() { 3 } else { 2 }
 }
 
 // Starts again at the region's first feature, once two reads hold it. If there's none, rereading
@@ -303,20 +304,29 @@ fn Recovery.confirm_next(edit self, pool: Pool, end: Size) -> Bool {
   }
 
   from = @ledger.done
+  quorum = @quorum()
 
   // Two reads may only go as far as a short bridge. Then the anchor has to move, or a third agree.
-  limit = if @quorum() == 2 {
+  limit = if quorum == 2 {
     @anchor_position() + long_bridge + 1
   } else {
     end + overhang_sectors * sector_samples
   }
 
-  agreement = pool.agreement(from, limit, @context, @quorum()) else return false
-  @ledger.confirm(agreement.first, agreement.second, min(agreement.end, end))
+  agreement = pool.agreement(from, limit, @context, quorum) else return false
+  agreed = agreement.first.between(from, agreement.end)
+  count = if quorum == 2 { @count_until_pause(agreed) } else { agreed.size }
+  @ledger.confirm(agreement.first, agreement.second, min(from + count, end))
   @context.extend(agreement.first.between(from, @ledger.done))
   @known.truncate(from - @known_start)
-  @known.extend(agreement.first.between(from, agreement.end))
+  @known.extend(agreed[..count])
   true
+}
+
+// How many of the samples that come next are before the first that follows a pause.
+fn Recovery.count_until_pause(self, next: [Sample]) -> Int {
+  position = first_after_pause(@context + next, @context.size) else return next.size
+  position - @context.size
 }
 
 fn Recovery.guess(edit self, samples: [Sample], doubt: Doubt) {
