@@ -148,6 +148,33 @@ test "a pause doesn't move the sound after it" with scenarios {
   with_disc(contents, () => { _ = expect_exact(contents, options) })
 }
 
+test "a sample that can't be read is listed, even if two of many reads make it up alike"
+    with scenarios {
+  contents = counting_disc()
+  with_disc(contents, () => {
+    options = each("--seed 864", "--retries 64 --seed 24")
+    expect run_command("disc out --hole 3000-3000 {options}").exit_code == 1
+    expect read_file("out/doubts.txt") == "2992-3039 unconfirmed 0:00.067\n"
+    sound = read_file_bytes("out/sound.raw") else panic("no sound was saved")
+    expect sound[..4 * 2992] == contents[..4 * 2992] and sound[4 * 3040..] == contents[4 * 3040..]
+  })
+}
+
+test "two reads out of two, or out of three, are enough for ordinary sound" with scenarios {
+  (options, reads) = each(
+    ("--jitter 0 --drops 0 --errors 0", "2, in 0:03.566"),
+    ("--drops 0 --errors 120 --retries 1 --seed 1", "3, in 0:03.977"),
+  )
+  with_disc(counting_disc(), () => {
+    expect expect_exact(counting_disc(), options).lines() == [
+      "drive memory: 256 sectors",
+      "reads: {reads} of the drive's time",
+      "verified: 6000 of 6000 samples",
+      "doubtful: 0, in 0 spans",
+    ]
+  })
+}
+
 test "the disc is never overwritten" with scenarios {
   path = each("out/doubts.txt", "out/sound.unfinished")
   scenarios.run(main, autostart: false, files: [(path, "abcd")], () => {

@@ -15,7 +15,7 @@ data Request { first_sector: Size, sectors: Size, speed: Speed }
 
 // What one of each region's reads, counted from 0, gets wrong at the position `at`. It's for a
 // drive with no jitter or drops of its own.
-data Mistake { attempt: Size, at: Size, dropped: Size }
+data Mistake { attempt: Size, at: Size, dropped: Size = 0, flipped: Sample = 0 }
 
 // Notes each request for the recording, as opposed to the lead-out, and makes the mistakes.
 type Spy { mistakes: List<Mistake>, requests: List<Request> = [] }
@@ -33,7 +33,9 @@ Spy is Drive {
     var samples = whole
     for mistake in mistakes {
       at = mistake.at - first_sector * 588
-      if 0 <= at < sectors * 588 { samples.remove_range(at, at + mistake.dropped) }
+      if not (0 <= at < sectors * 588) { continue }
+      samples[at] ^= mistake.flipped
+      samples.remove_range(at, at + mistake.dropped)
     }
 
     :sound(samples[..sectors * 588])
@@ -303,6 +305,15 @@ fn expect_any_pause_is_kept(place: Place, seed: u64) {
 test "wherever a pause lies, two reads that shorten it alike don't move what follows" {
   set_time_limit(120s)
   expect_any_pause_is_kept(each(Place.all), u64(each(0..60)))
+}
+
+test "a sample that two reads agreed on is doubted again when later reads contradict it" {
+  recording = speech(6000)
+  mistakes = [0, 1].map(attempt => Mistake { attempt, at: 3000, flipped: 1 })
+  holes = [Stretch { first: 3500, last: 3500 }]  // This is what calls for more reads.
+  outcome = recovered(recording, Faults { holes }, 16, mistakes)
+  expect_honest(recording, outcome)
+  expect outcome.spans.map(span => span.start) == [3492]
 }
 
 // Every answer seems to take no time, as one from memory does.
