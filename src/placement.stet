@@ -41,6 +41,12 @@ pub spec fn is_in_three(reads: [Aligned], sample: Sample, position: Int) -> Bool
   }
 }
 
+// Two or more reads have something else at `position`, and no three have the sample.
+pub spec fn is_disputed(reads: [Aligned], sample: Sample, position: Int) -> Bool {
+  reads.count(holder => holder.sample_at(position) is some(other) and other != sample) >= 2
+    and not is_in_three(reads, sample, position)
+}
+
 // No read has the piece in two places within reach of `position`.
 pub spec fn is_distinct(reads: [Aligned], piece: [Sample], position: Int) -> Bool {
   every holder in reads { not has_twice(holder, piece, position) }

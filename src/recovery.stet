@@ -5,7 +5,7 @@ import ./drive { Drive, Sample, Speed, sector_samples, sectors_per_second, top_s
 import ./fresh { Reader }
 import ./ledger { Doubt, Ledger, Span }
 import ./pause { first_after_pause, follows_pause }
-import ./placement { is_in_three }
+import ./placement { is_disputed, is_in_three }
 import ./pool { Pool, Quorum }
 
 part recovery_state
@@ -294,6 +294,11 @@ fn Recovery.confirm_next(edit self, pool: Pool, end: Size) -> Bool {
       and first == agreed.first
       and second == agreed.second
       and until <= agreed.end
+  }
+
+  // Two reads alone never confirm a sample that two others contradict.
+  claim every at in (old @context).size..@context.size {
+    not is_disputed(pool.aligned, @context[at], @context_start() + at)
   }
 
   // Two reads alone never go on through a pause, or say where it ends.

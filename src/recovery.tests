@@ -316,6 +316,56 @@ test "a sample that two reads agreed on is doubted again when later reads contra
   expect outcome.spans.map(span => span.start) == [3492]
 }
 
+type Answer = right | shared_mistake | own_mistake
+
+fn is_enough(given: [Sample], sample: Sample) -> Bool {
+  agreeing = given.count(other => other == sample)
+  agreeing >= 3 or (agreeing == 2 and given.size <= 3)
+}
+
+// The reads give these answers for sample 3000. The first `spoiled` of them each misread a sample
+// soon after it too, so that reading goes on even if they agree on this one.
+fn expect_answers_are_weighed(answers: [Answer], spoiled: Size, distance: Size) {
+  recording = speech(6000)
+  flips = List.filled_by(answers.size, attempt => match answers[attempt] {
+    :right => u32(0)
+    :shared_mistake => 1
+    :own_mistake => u32(2 + attempt)
+  })
+
+  mistakes = List.filled_by(flips.size, attempt => Mistake {
+    attempt,
+    at: 3000,
+    flipped: flips[attempt],
+  })
+    + List.filled_by(spoiled, attempt => Mistake {
+      attempt,
+      at: 3000 + distance,
+      flipped: u32(1 + attempt),
+    })
+
+  outcome = recovered(recording, Faults {}, answers.size - 2, mistakes)
+  given = flips[..outcome.regions[0].size].map(flip => recording[3000] ^ flip)
+  if outcome.spans.any(span => span.start <= 3000 < span.end) {
+    expect given.size == answers.size and not given.any(sample => is_enough(given, sample))
+  } else {
+    expect is_enough(given, outcome.sound[3000])
+  }
+}
+
+test "whatever the reads give for a sample, it's verified just when enough of them agree" {
+  set_time_limit(120s)
+  answers = List.filled_by(each(3..=5), _ => each(Answer.all))
+  expect_answers_are_weighed(answers, each(0, 2, answers.size), 500)
+}
+
+type Answers = List<Answer> where 3 <= it.size <= 18
+type Distance = Int where 100 <= it <= 1100
+
+test "so it is with more retries" (answers: Answers, spoiled: u8, distance: Distance) {
+  expect_answers_are_weighed(answers, spoiled % 19, distance)
+}
+
 // Every answer seems to take no time, as one from memory does.
 type StoppedClock {}
 
