@@ -27,6 +27,7 @@
 7. Neither the disc nor an earlier recovery is ever overwritten.
 8. Two reads alone never carry the position across a pause: 588 samples or more of silence, or of
    sound that repeats every 256 samples or fewer.
+9. Two reads alone never verify a sample that two other lined-up reads contradict.
 
 ## Other rules
 - A region is one second. Its reads reach back to the last anchor, so a silent or damaged second is

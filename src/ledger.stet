@@ -30,6 +30,8 @@ pub fn Aligned.holds(self, piece: [Sample], position: Int) -> Bool {
 
 pub type Ledger {
   pub readonly done: Size = 0,  // How many samples have been recovered.
+  // The samples from here on were all confirmed, and are still held, so they can be retracted.
+  pub readonly settled: Size = 0,
   // Once the exact position has been lost, nothing on the disc can give it back.
   pub readonly is_adrift: Bool = false,
   // These two hold only what hasn't been taken out yet.
@@ -42,6 +44,8 @@ pub type Ledger {
   pub readonly grounds: ProofOnly<List<Ground>> = proof_only([]),
 }
   claim @taken_sound.size + @sound.size == @done
+  claim @taken_sound.size <= @settled <= @done
+  claim every span in @taken_spans { span.end <= @settled }
   claim are_in_order(@taken_spans + @spans, @done)
   claim is_true_account(@taken_sound + @sound, @taken_spans + @spans, @grounds)
 
@@ -86,7 +90,7 @@ spec fn lists(spans: [Span], position: Int, doubt: Doubt) -> Bool {
 // Adds the samples on which the two reads agree, up to the position `end` at most.
 pub fn Ledger.confirm(edit self, first: Aligned, second: Aligned, end: Int) {
   proved require first.reading.serial != second.reading.serial
-  claim old @done <= @done <= end and @is_adrift == old @is_adrift
+  claim old @done <= @done <= end and @is_adrift == old @is_adrift and @settled == old @settled
   claim @sound == old @sound + first.between(old @done, @done)
   claim @sound == old @sound + second.between(old @done, @done)
   claim if @done < end and first.reading.samples.get(@done - first.start) is some(next) {
@@ -125,6 +129,20 @@ pub fn Ledger.guess(edit self, samples: [Sample], reason: Doubt) {
   @grounds = proof_only(@grounds + samples.map(_ => Ground { witnesses: none, doubt: reason }))
   @sound.extend(samples)
   @done += samples.size
+  @settled = @done
+}
+
+// Takes back the confirmed samples from `position` on.
+pub fn Ledger.retract(edit self, position: Size) {
+  proved require @settled <= position <= @done
+  claim @done == position and @sound == (old @sound)[..position - @taken_sound.size]
+  claim @is_adrift == old @is_adrift and @settled == old @settled
+
+  @spans.retain(span => span.start < position)
+  if edit @spans.last() is some(last) { last.end = min(last.end, position) }
+  @grounds = proof_only(@grounds[..position])
+  @sound.truncate(@sound.size - (@done - position))
+  @done = position
 }
 
 // Whether the last sample is listed as `unconfirmed`.
@@ -149,22 +167,29 @@ fn list_span(edit spans: List<Span>, start: Size, end: Size, doubt: Doubt) {
 
 pub fn Ledger.take_sound(edit self) -> List<Sample> {
   claim result == old @sound
-    and identical(self, Ledger { ..old self, sound: [], taken_sound: @taken_sound })
+    and identical(self, Ledger { ..old self, settled: @done, sound: [], taken_sound: @taken_sound })
   claim @taken_sound == old @taken_sound + result
 
   @taken_sound = proof_only(@taken_sound + @sound)
+  @settled = @done
   replace(edit @sound, [])
 }
 
 // Takes out the spans, apart from one that may yet grow.
 pub fn Ledger.take_spans(edit self, is_finished: Bool) -> List<Span> {
-  claim result + @spans == old @spans
-    and identical(self, Ledger { ..old self, spans: @spans, taken_spans: @taken_spans })
+  claim result + @spans == old @spans and identical(self, Ledger {
+    ..old self,
+    settled: @done,
+    spans: @spans,
+    taken_spans: @taken_spans,
+  })
+
   claim @taken_spans == old @taken_spans + result
   claim @spans.size <= if is_finished { 0 } else { 1 }
 
   may_grow = not is_finished and @spans.last()?.end == @done
   kept = @spans.split_off(@spans.size - Int(may_grow))
   @taken_spans = proof_only(@taken_spans + @spans)
+  @settled = @done
   replace(edit @spans, kept)
 }

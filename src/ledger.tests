@@ -41,3 +41,16 @@ test "a span is kept back until it can't grow, and neighbors of one kind are joi
   expect ledger.take_spans(false) == [Span { start: 20, end: 21, doubt: :unanchored }]
   expect ledger.take_spans(true) == [Span { start: 21, end: 30, doubt: :shifted }]
 }
+
+test "retracted samples leave both the sound and the list" {
+  reads = two_reads()
+  var ledger = Ledger()
+  ledger.lose_position()
+  ledger.guess(speech(10), :unanchored)
+  ledger.confirm(reads[0], reads[1], 30)
+  position = each(10, 11, 30)
+  ledger.retract(position)
+  expect ledger.take_sound() == speech(position)
+  expect ledger.take_spans(true).map(span => span.end)
+    == if position == 10 { [10][..] } else { [10, position][..] }
+}

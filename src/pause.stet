@@ -38,6 +38,8 @@ pub fn first_after_pause(sound: [Sample], from: Size) -> Int? {
       if first < limit { return first }
     }
 
+    // This step keeps the proof short.
+    prove every end in start..limit { not follows_pause(sound, end) }
     start = limit
   }
 

@@ -26,14 +26,18 @@ pub spec fn has_at(holder: Aligned, piece: [Sample], position: Int) -> Bool {
   occurs_at(piece, holder.reading.samples, position - holder.start)
 }
 
+pub spec fn given_by(holder: Aligned, position: Int) -> Sample? {
+  holder.reading.samples.get(position - holder.start)
+}
+
 // Three separate reads have the sample at `position`.
 pub spec fn is_in_three(reads: [Aligned], sample: Sample, position: Int) -> Bool {
   any first in reads {
-    first.sample_at(position) == sample and any second in reads {
-      second.sample_at(position) == sample
+    given_by(first, position) == sample and any second in reads {
+      given_by(second, position) == sample
         and second.reading.serial != first.reading.serial
         and any third in reads {
-          third.sample_at(position) == sample
+          given_by(third, position) == sample
             and third.reading.serial != first.reading.serial
             and third.reading.serial != second.reading.serial
         }
@@ -43,7 +47,7 @@ pub spec fn is_in_three(reads: [Aligned], sample: Sample, position: Int) -> Bool
 
 // Two or more reads have something else at `position`, and no three have the sample.
 pub spec fn is_disputed(reads: [Aligned], sample: Sample, position: Int) -> Bool {
-  reads.count(holder => holder.sample_at(position) is some(other) and other != sample) >= 2
+  reads.count(holder => given_by(holder, position) is some(other) and other != sample) >= 2
     and not is_in_three(reads, sample, position)
 }
 

@@ -4,11 +4,12 @@ import ./drive { Sample }
 import ./fresh { Reading }
 import ./ledger { Aligned }
 import ./placement {
-  follows, has_at, has_twice, is_anchored, is_borne_out, is_distinct, is_in_three, is_surely_at,
+  follows, given_by, has_at, has_twice, is_anchored, is_borne_out, is_disputed, is_distinct,
+  is_in_three, is_surely_at,
 }
 
 // Two misreadings can begin alike by chance, so the last few samples of an agreement don't count.
-const margin = 8
+pub const margin = 8
 
 const resume_step = 8  // The far side of a hole is looked for at every so many samples.
 
@@ -49,7 +50,13 @@ spec fn both_hold(agreed: Agreement, from: Int) -> Bool {
 
 spec fn three_hold(reads: [Aligned], agreed: Agreement, from: Int) -> Bool {
   every at in from..agreed.end {
-    agreed.first.sample_at(at) is some(sample) and is_in_three(reads, sample, at)
+    given_by(agreed.first, at) is some(sample) and is_in_three(reads, sample, at)
+  }
+}
+
+spec fn is_undisputed(reads: [Aligned], agreed: Agreement, from: Int) -> Bool {
+  every at in from..agreed.end {
+    given_by(agreed.first, at) is some(sample) and not is_disputed(reads, sample, at)
   }
 }
 
@@ -118,6 +125,7 @@ pub fn Pool.agreement(
   }
 
   claim if result is some(agreed) and quorum == 3 { three_hold(@aligned, agreed, position) }
+  claim if result is some(agreed) { is_undisputed(@aligned, agreed, position) }
 
   // Silence or repeating sound is never all that shows the two reads to be in place.
   claim if result is some(agreed) {
@@ -170,6 +178,7 @@ fn Pool.longest_agreement(
   }
 
   claim if result is some(agreed) and quorum == 3 { three_hold(@aligned, agreed, position) }
+  claim if result is some(agreed) { is_undisputed(@aligned, agreed, position) }
 
   var best: Agreement? = none
   for first_at in among {
@@ -193,13 +202,22 @@ fn Pool.longest_agreement(
 
     // Of the reads that agree with this one for longest, the last that's needed sets the end.
     matches.sort_by(((length, _)) => -length)
-    (_, second_at) = matches.first() else continue
+    (by_two, second_at) = matches.first() else continue
+    to_beat = (best?.end else position) - position + margin
+    if by_two <= to_beat { continue }
+
     second = @aligned[second_at]
-    (length, _) = matches.first_where(
-      ((_, at)) => quorum == 2 or @aligned[at].reading.serial != second.reading.serial
-    ) else continue
-    end = position + length - margin
-    if end > (best?.end else position) { best = Agreement { first, second, end } }
+    third = matches.first_where(((_, at)) => @aligned[at].reading.serial != second.reading.serial)
+    by_three = third?.0 else 0
+    length = if quorum == 3 {
+      by_three
+    } else {
+      @first_disputed(ahead[..by_two], position, by_three)
+    }
+
+    if length > to_beat {
+      best = Agreement { first, second, end: position + length - margin }
+    }
   }
 
   best
@@ -207,6 +225,44 @@ fn Pool.longest_agreement(
 
 spec fn Pool.is_among(self, holder: Aligned, indexes: [Int]) -> Bool {
   any at in indexes { 0 <= at < @aligned.size and @aligned[at] == holder }
+}
+
+// Two reads agree on these samples, which begin at `position`. Returns the index of the first, from
+// `from` on, that two other reads contradict and no third bears out, or else their number.
+pub fn Pool.first_disputed(self, samples: [Sample], position: Int, from: Size = 0) -> Size {
+  require from <= samples.size
+  claim from <= result <= samples.size
+  claim @aligned.size < 4
+    or every at in from..result { not is_disputed(@aligned, samples[at], position + at) }
+
+  if @aligned.size < 4 { return samples.size }
+  for at in from..samples.size {
+    // A read that has slipped can give the sample by chance, so it needs those before it too.
+    start = max(at - margin, 0)
+    if @three_have(samples[start..at + 1], position + start) { continue }
+    against = @aligned.count(
+      holder => holder.sample_at(position + at) is some(other) and other != samples[at]
+    )
+    if against >= 2 { return at }
+  }
+
+  samples.size
+}
+
+fn Pool.three_have(self, piece: [Sample], position: Int) -> Bool {
+  claim if result {
+    every at in 0..piece.size { is_in_three(@aligned, piece[at], position + at) }
+  }
+
+  first = @aligned.first_where(holder => holder.holds(piece, position)) else return false
+  second = @aligned.first_where(
+    holder => holder.reading.serial != first.reading.serial and holder.holds(piece, position)
+  ) else return false
+  @aligned.any(
+    holder => holder.reading.serial != first.reading.serial
+      and holder.reading.serial != second.reading.serial
+      and holder.holds(piece, position)
+  )
 }
 
 // A read that differs from the context may have dropped samples, and so slipped. Matching silence

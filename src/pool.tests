@@ -40,6 +40,20 @@ test "the longest agreement wins, less its margin" {
   expect pool.agreement(0, 300, [], 2)?.end == 300
 }
 
+test "two reads go on past others' mistakes, unless two of those are at one sample" {
+  apart = pool_of([sound, sound, spoiled(500), spoiled(501)])
+  expect apart.agreement(0, sound.size, [], 2)?.end == sound.size - margin
+  together = pool_of([sound, sound, spoiled(500), spoiled(500)])
+  expect together.agreement(0, sound.size, [], 2)?.end == 500 - margin
+}
+
+test "a read that slipped into silence isn't the third for two that lost the last of a sound" {
+  whole = sound[..1000] + silence(764)
+  cut = sound[..950] + silence(814)
+  slipped = sound[..500] + sound[600..1000] + silence(864)
+  expect pool_of([cut, cut, slipped, whole, whole]).agreement(0, 1700, [], 2)?.end == 950 - margin
+}
+
 test "two reads that slipped by the same amount don't carry on the sound" {
   pool = pool_of([dropping(100, 7), dropping(200, 7)])
   expect pool.agreement(300, sound.size, sound[268..300], 2) is none

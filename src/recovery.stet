@@ -6,7 +6,7 @@ import ./fresh { Reader }
 import ./ledger { Doubt, Ledger, Span }
 import ./pause { first_after_pause, follows_pause }
 import ./placement { is_disputed, is_in_three }
-import ./pool { Pool, Quorum }
+import ./pool { Pool, Quorum, margin }
 
 part recovery_state
 
@@ -115,7 +115,7 @@ fn Recovery.take_progress(edit self) -> Progress {
 }
 
 fn Recovery.give_up_distant_anchor(edit self) {
-  proved require @ledger.done < @length and @matches_ledger()
+  proved require @ledger.settled == @ledger.done < @length and @matches_ledger()
   claim @carries_on(old self) and @ledger.done == old @ledger.done
   claim @known_end() == (old self).known_end()
   claim @ledger.done - @context_start() <= max_bridge + region_samples
@@ -170,7 +170,8 @@ fn Recovery.give_up(edit self, edit pool: Pool, end: Size) {
   while @ledger.done < end {
     invariant @is_working_on(pool, end) and @moves_on(old self)
 
-    damaged = pool.across_damage(@ledger.done, end, @quorum()) else {
+    // It will take three reads to go on from the far side.
+    damaged = pool.across_damage(@ledger.done, end, 3) else {
       @guess(pool.best_guess(@ledger.done, end), :unconfirmed)
       return
     }
@@ -184,6 +185,10 @@ fn Recovery.is_lost(self) -> Bool { @anchor is none and @ledger.is_adrift }
 
 // The start of the disc serves as the first anchor.
 fn Recovery.anchor_position(self) -> Int { @anchor?.position else 0 }
+
+fn Recovery.anchor_end(self) -> Int {
+  if @anchor is some(anchor) { anchor.position + anchor_samples } else { 0 }
+}
 
 // How far back a read has to begin, to include its anchor.
 fn Recovery.bridge(self) -> Int {
@@ -252,10 +257,12 @@ fn Recovery.start_again(edit self, edit pool: Pool, take anchor: Anchor, doubt: 
 fn Recovery.advance(edit self, edit pool: Pool, end: Size) {
   proved require @is_working_on(pool, end) and not @is_lost()
   claim @is_working_on(pool, end) and @moves_on(old self) and not @is_lost()
+  claim @stands_up_to(pool)
 
   loop {
     invariant @is_working_on(pool, end) and @moves_on(old self) and not @is_lost()
 
+    @retract_disputed(pool)
     @confirm_until(pool, end)
 
     earliest = @anchor_position() + 1
@@ -274,9 +281,29 @@ fn Recovery.advance(edit self, edit pool: Pool, end: Size) {
   }
 }
 
+// Reads that were lined up since may contradict what two others confirmed. They're only known to be
+// in place from the anchor on, so that's as far back as they count.
+fn Recovery.retract_disputed(edit self, pool: Pool) {
+  proved require @ledger.done <= @length and @matches_ledger() and not @is_lost()
+  claim @carries_on(old self) and not @is_lost() and @known_end() <= (old self).known_end()
+  claim @stands_up_to(pool)
+
+  from = max(@ledger.settled, @anchor_end())
+  if from >= @ledger.done { return }
+  disputed = from + pool.first_disputed(@context.last_items(@ledger.done - from), from)
+  if disputed == @ledger.done { return }
+
+  position = max(disputed - margin, from)
+  @ledger.retract(position)
+  @context.truncate(@bridge())
+  @known_start = min(@known_start, position)
+  @known.truncate(position - @known_start)
+}
+
 fn Recovery.confirm_until(edit self, pool: Pool, end: Size) {
   proved require @ledger.done <= @length and end <= @length and @matches_ledger() and not @is_lost()
   claim @only_confirms(old self, pool)
+  claim if (old self).stands_up_to(pool) { @stands_up_to(pool) }
 
   while @ledger.done < end and @confirm_next(pool, end) {}
 }
@@ -285,6 +312,7 @@ fn Recovery.confirm_until(edit self, pool: Pool, end: Size) {
 fn Recovery.confirm_next(edit self, pool: Pool, end: Size) -> Bool {
   proved require @ledger.done < end <= @length and @matches_ledger() and not @is_lost()
   claim @only_confirms(old self, pool)
+  claim @context.starts_with(old @context) and @ledger.settled == old @ledger.settled
   claim before Pool.agreement(_, position, _, context, _) {
     position == old @ledger.done and context == old @context
   }

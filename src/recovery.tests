@@ -308,12 +308,15 @@ test "wherever a pause lies, two reads that shorten it alike don't move what fol
 }
 
 test "a sample that two reads agreed on is doubted again when later reads contradict it" {
-  recording = speech(6000)
-  mistakes = [0, 1].map(attempt => Mistake { attempt, at: 3000, flipped: 1 })
-  holes = [Stretch { first: 3500, last: 3500 }]  // This is what calls for more reads.
+  start = each(0, second, 7 * second)  // The last is in shifted sound.
+  recording = (if start > second { silence(start) } else { speech(start, 2) }) + speech(12_000)
+  at = start + 9000
+  mistakes = [0, 1].map(attempt => Mistake { attempt, at, flipped: 1 })
+  holes = [Stretch { first: at + 500, last: at + 500 }]  // This is what calls for more reads.
   outcome = recovered(recording, Faults { holes }, 16, mistakes)
   expect_honest(recording, outcome)
-  expect outcome.spans.map(span => span.start) == [3492]
+  expect outcome.spans.filter(span => span.doubt == :unconfirmed).map(span => span.start)
+    == [at + 492]
 }
 
 type Answer = right | shared_mistake | own_mistake

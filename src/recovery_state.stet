@@ -18,7 +18,7 @@ spec fn Recovery.matches_ledger(self) -> Bool {
   done = @ledger.done
   0 <= @context_start()
     and (@context_start() <= done or done == @length)
-    and (if @ledger.is_adrift { done > max_bridge })
+    and (if @ledger.is_adrift { @ledger.settled > max_bridge })
     and @context == record[min(@context_start(), done)..]
     and 0 <= @known_start <= done <= @known_end()
     and @known[..done - @known_start] == record[@known_start..]
@@ -36,28 +36,30 @@ spec fn Recovery.context_start(self) -> Int {
   }
 }
 
-// Within a region, the ledger only grows, and never past the end of the disc.
+// Within a region, the ledger keeps what's settled, and never grows past the end of the disc.
 spec fn Recovery.carries_on(self, before: Recovery) -> Bool {
   @length == before.length
     and @retries == before.retries
-    and before.ledger.done <= @ledger.done <= @length
+    and before.ledger.settled <= @ledger.settled
+    and @ledger.done <= @length
     and @ledger.taken_sound == before.ledger.taken_sound
     and @ledger.taken_spans == before.ledger.taken_spans
     and before.context_start() <= @context_start()
-    and before.known_start <= @known_start
+    and min(before.known_start, before.ledger.settled) <= @known_start
     and @matches_ledger()
 }
 
-// If the ledger has grown, the known sound from well before that has been let go.
+// If the ledger has moved, the known sound from well before what was settled has been let go.
 spec fn Recovery.moves_on(self, before: Recovery) -> Bool {
   @carries_on(before)
     and (@ledger.done == before.ledger.done
-      or @known_start >= before.ledger.done - 3 * clear_radius)
+      or @known_start >= before.ledger.settled - 3 * clear_radius)
 }
 
 // The anchor stays, and the known sound grows no further than the pool's reads go.
 spec fn Recovery.only_confirms(self, before: Recovery, pool: Pool) -> Bool {
   @carries_on(before)
+    and before.ledger.done <= @ledger.done
     and @anchor == before.anchor
     and @ledger.is_adrift == before.ledger.is_adrift
     and every position: Int {
@@ -81,3 +83,12 @@ spec fn Recovery.is_working_on(self, pool: Pool, end: Int) -> Bool {
 }
 
 spec fn Recovery.known_end(self) -> Int { @known_start + @known.size }
+
+// The pool disputes nothing that this region has confirmed since the anchor, or since its last
+// guess.
+// It takes four reads to dispute a sample: two for it, and two against.
+spec fn Recovery.stands_up_to(self, pool: Pool) -> Bool {
+  pool.aligned.size < 4 or every position in max(@ledger.settled, @anchor_end())..@ledger.done {
+    not is_disputed(pool.aligned, @context[position - @context_start()], position)
+  }
+}

@@ -8,6 +8,10 @@ head -c 1764000 /dev/urandom > disc.raw
 cmp disc.raw scratched/sound.raw
 test ! -s scratched/doubts.txt
 
+# The default retries are enough for a scratch over all ten seconds.
+"$PROGRAM" disc.raw worn --scratch 0-440999
+cmp disc.raw worn/sound.raw
+
 code=0
 "$PROGRAM" disc.raw holed --hole 300000-300999 || code=$?
 test "$code" = 1
