@@ -1,21 +1,13 @@
 # Notes
 
 ## Open questions about the spec
-- **What is a sample worth if its place on the disc can't be known?** After a long silence, two
-  reads can agree on the sound while nothing tells exactly where it lies. We took the cautious
-  reading: such sound is recovered, but it's listed and isn't called verified. So a disc that
-  opens with more than five seconds of digital silence has all its sound listed as `shifted`.
-- **Are two reads enough, when both can make the same mistake?** The spec says two, so two it is,
-  except across a long pause. Asking for three everywhere would make each of these far rarer, but
-  take half as many reads again, and list more of a bad scratch. Each can end with exit code 0:
-  - Two reads drop as many samples in a pause of under a tenth of a second, and all later sound
-    comes that much early. With 80 such pauses, that was 35 of 3,000 runs at `--drops 120`, 2 at
-    `--drops 30`, and none at the default.
-  - Two reads make up the same value for a hole of just one sample. That was 1 run in 260 with the
-    default options, and 1 in 27 with `--retries 64`.
-- **What does the drive promise?** The spec invents it and gives no figures, so we chose them.
-  README.md has them. We also took it that its memory has a fixed size, and forgets the oldest
-  sector first. With any other kind, a few sectors from memory could pass for part of a read.
+- **How short a pause should take three reads?** Rule 8 is about the disc, but only reads can be
+  seen, and a drop of 256 leaves 332 samples of a pause of 588. So a pause of 332 takes three, even
+  on a faultless drive. If both reads drop twice in it, less can be left, and that still passes.
+- **Which reads can contradict a sample?** We took rule 9's "lined-up reads" to be those made for the
+  same second, each from its anchor on. The few sectors that a read has before its anchor, or shares
+  with the second before, aren't weighed. A read that has slipped since its anchor does count, so
+  frequent drops use more retries: at `--drops 600`, a third of runs of three seconds list something.
 
 ## Rules that must always hold
 1. A sample is called verified only when two separate physical reads agree on it.
@@ -32,12 +24,16 @@
 ## Other rules
 - A region is one second. Its reads reach back to the last anchor, so a silent or damaged second is
   also passed over by the reads for as many as five that follow.
-- A pause that reads show as 332 samples or more takes three, since a drop of 256 leaves that much of
-  588. So does the far side of an `unconfirmed` span, which may hide a pause, and any stretch of more
-  than about a tenth of a second with no anchor.
+- Two reads are enough, except as rules 8 and 9 say, and in two other places. Three have to agree on
+  the far side of an `unconfirmed` span, which may hide a pause, and across more than about a tenth
+  of a second with no anchor. So with `--retries 1`, one drop near a hole can list the rest of its
+  second.
+- Where a third read is needed for a contradicted sample, it has to have the 8 before that one too.
 - Sound that loops every 1,177 samples or more keeps its position however long it lasts. A read that
   drops samples in it is usually no use from there on, so it takes more retries than speech does.
-- The last anchor is given up after four to six seconds with no new one. All later sound is listed.
+- The last anchor is given up after four to six seconds with no new one. All later sound is listed,
+  and never called verified, since its place isn't known. That's the whole of a disc's sound if it
+  opens with more than five seconds of digital silence.
 - `shifted` sound is off by at most the jitter, unless both reads that began it had dropped samples.
   If it's late, that many samples are cut from the end of the recording.
 - After the anchor is given up, sound stays `unconfirmed` until two reads agree on some 2,400
@@ -46,6 +42,7 @@
   within silence or repeating sound is listed until the next distinct sound, unless it hides the
   repeats from every read. Here sound repeats if a read has it twice within 588 samples of its place.
 - If a region had no fresh read at all, it's filled with silence and listed as `unconfirmed`.
+- The drive's memory has a fixed size, and forgets its oldest sector first.
 - A drive that remembers more than 6,675 sectors is refused, since the lead-out can't empty it.
 - A folder that has the `sound.raw` or the `doubts.txt` of a finished run is refused, and two runs
   into one folder take turns.

@@ -45,7 +45,10 @@ reads, and the drive's clock, which is simulated, so nothing waits.
    sectors of the lead-out through. An answer that still comes too soon is thrown away (src/fresh.stet).
 2. It lines reads up by an *anchor*, 32 agreed samples that don't repeat nearby, which a rolling
    checksum finds in each read (src/anchor.stet, src/pool.stet).
-3. It takes one second at a time. Each retry is slower, and after `--retries` of them it lists what's
+3. Two reads that agree are enough for a sample, unless two others give something else there, or it
+   follows a *pause*: silence, or sound that repeats every 256 samples or fewer (src/pause.stet).
+   Then three have to agree.
+4. It takes one second at a time. Each retry is slower, and after `--retries` of them it lists what's
    left and goes on (src/recovery.stet, src/ledger.stet).
 
 A full disc of 80 minutes takes about 5 seconds and under 15 MB. Memory doesn't grow with the disc,
@@ -79,12 +82,25 @@ error, or that lists more than it has to, so it's tests that show a readable dis
   anchor or to a *distinct* piece, or if they go on to agree on a distinct piece that no read has
   later. The far side of damage is such a piece too. A piece is distinct if none of the region's
   lined-up reads has it twice within 588 samples. So if damage hides the repeats from every read, a
-  repeating piece passes. A drop within a pause leaves no trace, so this doesn't rule out that both
-  reads slipped there by the same amount.
-- Only tested: that a third read is asked for across a pause, and that all this lines reads up
-  rightly, so that unlisted samples are the disc's own. That's tried on 300 generated discs of
-  speech-like noise, hiss, clicks, tones and silence, with scratches, holes and up to 15 drops a
-  minute, and on 40 with a loop and hundreds of drops a minute.
+  repeating piece passes. A drop within a pause leaves no trace, so that takes the next rule.
+- Only tested: that all this lines reads up rightly, so that unlisted samples are the disc's own.
+  That's tried on 300 generated discs of speech-like noise, hiss, clicks, tones and silence, with
+  scratches, holes and up to 15 drops a minute, and on 40 with a loop and hundreds of drops a minute.
+
+**Pauses (8)**
+- Proved: wherever the sound recovered since the anchor ends in 332 samples of pause, the next sample
+  is confirmed only if three separate reads have it at that position. That includes the first one
+  after the pause, and `shifted` sound. 332 is what a drop can leave of 588.
+- Only tested: that this keeps the sound after a pause in place, and that three reads are asked for
+  after damage, which can hide a pause. That's tried with equal drops in 300 generated pauses, at the
+  start and end of the disc, within a second, between two, and in `shifted` sound.
+
+**Contradicted samples (9)**
+- Proved: a sample for which two of the region's lined-up reads give something else is confirmed only
+  if three separate reads have it. Each time the recovery advances with four or more reads lined up,
+  the same is true afterward of all that the region has confirmed since its anchor, or since damage
+  that it gave up on.
+- Only tested: that it advances after every read, and that two reads of two or three are enough.
 
 **Retries (5)**
 - Proved: at most `retries` + 2 reads are made for a region, apart from flushes, and there's at most
@@ -106,4 +122,11 @@ error, or that lists more than it has to, so it's tests that show a readable dis
 
 Indexes and sums are checked at run time, and so is the size of the drive's answers. Agreement is
 evidence and not certainty: if separate reads make exactly the same mistake, it passes. That grows
-likelier with `--drops` and with `--retries`. NOTES.md gives the cases that have been seen.
+likelier with `--drops` and with `--retries`. These can still pass, even with exit code 0:
+- Two reads drop as many samples in a pause of under 588, so that all later sound comes that much
+  early. In a longer one, they each have to drop twice, or break its pattern in the very same way.
+- Two reads make up the same value for a hole of one sample, before two others have contradicted it.
+  That's about 3 runs in 65,536. Reads for another second don't count against it, and nor does the
+  part of a read that's before its anchor.
+- Three reads make the same mistake, as when all of them drop a lone click in silence. That has only
+  been seen at over 1,000 drops a minute.

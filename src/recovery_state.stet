@@ -85,8 +85,7 @@ spec fn Recovery.is_working_on(self, pool: Pool, end: Int) -> Bool {
 spec fn Recovery.known_end(self) -> Int { @known_start + @known.size }
 
 // The pool disputes nothing that this region has confirmed since the anchor, or since its last
-// guess.
-// It takes four reads to dispute a sample: two for it, and two against.
+// guess. It takes four reads to dispute a sample: two for it, and two against.
 spec fn Recovery.stands_up_to(self, pool: Pool) -> Bool {
   pool.aligned.size < 4 or every position in max(@ledger.settled, @anchor_end())..@ledger.done {
     not is_disputed(pool.aligned, @context[position - @context_start()], position)
