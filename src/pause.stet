@@ -57,11 +57,7 @@ simd fn ends_in_repeat(sound: [Sample]) -> Bool {
       or every period in max_period - at + 1..=max_period { breaks(sound, period) }
 
     var differing: u32 = 0
-    for offset in 0..probe_samples {
-      invariant differing == 0 or breaks(sound, max_period - at)
-
-      differing |= sound[at + offset] ^ sound[max_period + offset]
-    }
+    for offset in 0..probe_samples { differing |= sound[at + offset] ^ sound[max_period + offset] }
 
     least = min(least, differing)
   }
