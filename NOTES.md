@@ -1,13 +1,11 @@
 # Notes
 
 ## Open questions about the spec
-- **How short a pause should take three reads?** Rule 8 is about the disc, but only reads can be
-  seen, and a drop of 256 leaves 332 samples of a pause of 588. So a pause of 332 takes three, even
-  on a faultless drive. If both reads drop twice in it, less can be left, and that still passes.
-- **Which reads can contradict a sample?** We took rule 9's "lined-up reads" to be those made for the
-  same second, each from its anchor on. The few sectors that a read has before its anchor, or shares
-  with the second before, aren't weighed. A read that has slipped since its anchor does count, so
-  frequent drops use more retries: at `--drops 600`, a third of runs of three seconds list something.
+- **What if EARLIER has no distinct sound at all,** as when it's all silence or all `unconfirmed`?
+  Then no read can hold any, so we refuse it as a disc that "doesn't match". A run without
+  `--improve` is the way to try such a disc again.
+- **May FOLDER lie inside EARLIER?** We allow it, since the earlier recovery is its two files, and
+  those aren't touched.
 
 ## Rules that must always hold
 1. A sample is called verified only when two separate physical reads agree on it.
@@ -15,11 +13,19 @@
 3. Silence, or repeating sound that fits in several places, is never used to line reads up.
 4. Every sample that isn't verified is listed, at its exact position, and no other sample is.
 5. No region of an aging disc is retried more often than was allowed.
-6. Only a small window of the recording is held at once, however long it is.
-7. Neither the disc nor an earlier recovery is ever overwritten.
-8. Two reads alone never carry the position across a pause: 588 samples or more of silence, or of
-   sound that repeats every 256 samples or fewer.
-9. Two reads alone never verify a sample that two other lined-up reads contradict.
+6. Only a small window of the recording is held at once, however long it or EARLIER's list is.
+7. Neither the disc nor an earlier recovery is ever changed, however a run ends.
+8. Two reads alone never carry the position across a pause: 332 samples or more, in the reads, of
+   silence or of sound that repeats every 256 samples or fewer. That's what a drop can leave of 588.
+9. Two reads alone never verify a sample that two other lined-up reads contradict. Those are the
+   reads made for the same second, each from its anchor on, even one that has slipped since.
+10. A second pass never makes a recovery worse. Every verified sample stays verified, with its value
+    and position, and a sample that isn't improved keeps its value and its reason.
+11. A second pass verifies a sample only by its own reads, under all these rules, lined up by
+    verified sound or the disc's start. What EARLIER verified is taken on trust, and its guesses
+    never count as reads.
+12. A second pass makes no read for a second that has no doubts, apart from at most three seconds
+    that it reads to recognize the disc.
 
 ## Other rules
 - A region is one second. Its reads reach back to the last anchor, so a silent or damaged second is
@@ -28,6 +34,8 @@
   the far side of an `unconfirmed` span, which may hide a pause, and across more than about a tenth
   of a second with no anchor. So with `--retries 1`, one drop near a hole can list the rest of its
   second.
+- A read that has slipped counts as contradicting, so frequent drops use more retries: at
+  `--drops 600`, a third of runs of three seconds list something.
 - Where a third read is needed for a contradicted sample, it has to have the 8 before that one too.
 - Sound that loops every 1,177 samples or more keeps its position however long it lasts. A read that
   drops samples in it is usually no use from there on, so it takes more retries than speech does.
@@ -48,3 +56,16 @@
   into one folder take turns.
 - The sound is called `sound.unfinished` until its list has been saved. A run that's stopped may
   leave that, a list beside it, or hidden `.saving~` files. The next run there removes them.
+- In EARLIER's list, a line has to have all three parts, but its time only has to look like one.
+- A second pass carries the position as a first one does: for four to six seconds from the last
+  verified anchor, across any damage. `shifted` seconds within that reach are reread.
+- `unanchored` is worse than `shifted`, so such a second is reread, though only once if it's silent.
+- If the sound just before a second can't be read now, one read reaches back up to five seconds for
+  an anchor. Failing that, reads are lined up by sound within the second.
+- Damage with no `shifted` sound before it still becomes `shifted` where the position is lost and
+  reads agree, even if no `shifted` sound follows.
+- A seam is 32 samples, and also any that would repeat the sound beside it. It's left, too, if only
+  silence or repeating sound shows that the two sides join.
+- Other seconds are read only if the rereads didn't recognize the disc. They're the first, the last
+  and the most central of those that have distinct sound and weren't reread.
+- A disc that's refused only once it has been read leaves FOLDER behind, empty.
