@@ -83,6 +83,28 @@ spec fn bears_out(ground: Ground, sample: Sample, position: Int) -> Bool {
 
 pub fn Ledger.new() -> Ledger { Ledger {} }
 
+// A ledger that begins partway through the disc, and vouches for nothing before that. `known` is
+// the sound that leads up to `position`.
+pub fn Ledger.starting_at(position: Size, known: [Sample], is_adrift: Bool) -> Ledger {
+  require known.size <= position
+  claim result.done == result.settled == position and result.is_adrift == is_adrift
+  claim result.sound.is_empty() and result.spans.is_empty()
+  claim result.taken_sound[position - known.size..] == known
+
+  Ledger {
+    done: position,
+    settled: position,
+    is_adrift,
+    taken_sound: proof_only(range_list(0, position - known.size).map(_ => u32(0)) + known),
+    taken_spans: proof_only(
+      if position == 0 { [] } else { [Span { start: 0, end: position, doubt: :unconfirmed }] }
+    ),
+    grounds: proof_only(
+      range_list(0, position).map(_ => Ground { witnesses: none, doubt: :unconfirmed })
+    ),
+  }
+}
+
 spec fn lists(spans: [Span], position: Int, doubt: Doubt) -> Bool {
   any span in spans { span.start <= position < span.end and span.doubt == doubt }
 }

@@ -30,7 +30,7 @@ pub spec fn Pool.stops_by(self, position: Int) -> Bool {
     and every reading in @unaligned { asked_end(reading) <= position }
 }
 
-spec fn asked_end(reading: Reading) -> Int { reading.asked_start + reading.samples.size }
+pub spec fn asked_end(reading: Reading) -> Int { reading.asked_start + reading.samples.size }
 
 // Two separate reads that hold the same samples, as far as the position `end`.
 pub type Agreement {
@@ -78,6 +78,20 @@ pub fn Pool.add(edit self, take reading: Reading, anchor: Anchor?) {
   } else {
     @unaligned.push(reading)
   }
+}
+
+// Gives the reads back, oldest first, so that they can be lined up in another way.
+pub fn Pool.into_readings(take self) -> List<Reading> {
+  claim every position: Int {
+    if (old self).stops_by(position) {
+      every reading in result { asked_end(reading) <= position }
+    }
+  }
+
+  var readings = take @unaligned
+  for holder in take @aligned { readings.push(holder.reading) }
+  readings.sort_by(reading => reading.serial)
+  readings
 }
 
 fn start_of(reading: Reading, anchor: Anchor?) -> Int? {
@@ -396,6 +410,7 @@ fn surroundings_of(anchor: Anchor, reading: Reading, start: Int) -> [Sample] {
 // best. If no read was lined up, one is taken to have landed where it was asked to.
 pub fn Pool.best_guess(self, from: Int, end: Int) -> List<Sample> {
   if @aligned.last() is some(newest) { return newest.between(from, end) }
-  newest = @unaligned.last() else return List.filled(end - from, u32(0))
+  newest = @unaligned.last_where(reading => reading.asked_start <= from)
+    else return List.filled(end - from, u32(0))
   newest.samples[from - newest.asked_start..end - newest.asked_start]
 }

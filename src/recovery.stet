@@ -2,15 +2,16 @@
 // retries are spent. Only one region's reads are held at once.
 import ./anchor { Anchor, anchor_samples, clear_radius, search_radius }
 import ./drive { Drive, Sample, Speed, sector_samples, sectors_per_second, top_speed }
-import ./fresh { Reader }
+import ./fresh { Reader, Reading }
 import ./ledger { Doubt, Ledger, Span }
 import ./pause { first_after_pause, follows_pause }
 import ./placement { is_disputed, is_in_three }
-import ./pool { Pool, Quorum, margin }
+import ./pool { Pool, Quorum, asked_end, margin }
+import ./record { Record }
 
-part recovery_state
+part recovery_state, recovery_resume
 
-const region_samples = sectors_per_second * sector_samples
+pub const region_samples = sectors_per_second * sector_samples
 
 // A read begins this many sectors before its anchor's. That's enough wherever it lands, and more
 // could take in an earlier repeat of the anchor, which would make the read useless.
@@ -22,7 +23,7 @@ const overhang_sectors = 6
 
 // Reads reach back this far to their anchor, across silence or damage. Any further, and the anchor
 // is given up, which bounds both the window and how often a region is passed over.
-const max_bridge = 4 * region_samples
+pub const max_bridge = 4 * region_samples
 
 // A drop within silence or damage leaves no trace, so two reads that drop as many there would agree
 // on all that follows. A bridge that's longer than this needs a third read.
@@ -98,7 +99,9 @@ pub fn Recovery.next_region(edit self) -> Progress? {
 
   if @ledger.done >= @length { return none }
   @give_up_distant_anchor()
-  @recover_until(min((@ledger.done + 1).round_up(region_samples), @length))
+  var pool = Pool(), attempts: Size = 0
+  end = min((@ledger.done + 1).round_up(region_samples), @length)
+  @recover_until(edit pool, edit attempts, end)
   @take_progress()
 }
 
@@ -126,28 +129,25 @@ fn Recovery.give_up_distant_anchor(edit self) {
   @trim_context()
 }
 
-fn Recovery.recover_until(edit self, end: Size) {
-  proved require @ledger.done < end <= @length and @matches_ledger()
-  proved require @known_end() <= end + overrun
-  claim @moves_on(old self) and @known_end() <= end + overrun
+// `attempts` counts the reads that have been made for the region, which the pool holds.
+fn Recovery.recover_until(edit self, edit pool: Pool, edit attempts: Size, end: Size) {
+  proved require @is_working_on(pool, end) and @ledger.done < end
+  claim @is_working_on(pool, end) and @moves_on(old self)
   claim if succeeds { @ledger.done >= end }
   claim before Reader.read(_, _, sectors, _) {
     sectors <= end.ceil_div(sector_samples) - (old self).context_start() / sector_samples + 10
   }
 
-  claim Reader.read.calls.size <= old @retries + 2
+  claim Reader.read.calls.size <= max(old @retries + 2 - old attempts, 0)
+  claim Reader.read.calls.size == attempts - old attempts
 
-  var pool = Pool()
-  for attempt in 0..@retries + 2 {
+  while attempts < @retries + 2 {
     invariant @is_working_on(pool, end) and @moves_on(old self) and @ledger.done < end
 
-    is_retry = attempt >= @quorum()
-    if is_retry { @slowness = min(@slowness + 1, speeds.size - 1) }
-
+    is_retry = attempts >= @quorum()
+    attempts += 1
     lead = if @is_lost() { lost_lead_sectors } else { lead_sectors }
-    first_sector = max((@ledger.done - @bridge()) / sector_samples - lead, 0)
-    sectors = end.ceil_div(sector_samples) + overhang_sectors - first_sector
-    reading = @reader.read(first_sector, sectors, speeds[@slowness]) else continue
+    reading = @read(@ledger.done - @bridge(), lead, end, is_retry) else continue
     pool.add(reading, @anchor)
     if @is_lost() { @seek_anchor(edit pool, end) }
     if not @is_lost() { @advance(edit pool, end) }
@@ -159,6 +159,14 @@ fn Recovery.recover_until(edit self, end: Size) {
   }
 
   @give_up(edit pool, end)
+}
+
+// Reads from `lead` sectors before the position `from` to a little past `end`.
+fn Recovery.read(edit self, from: Int, lead: Int, end: Size, is_retry: Bool) -> Reading? {
+  if is_retry { @slowness = min(@slowness + 1, speeds.size - 1) }
+  first_sector = max(from / sector_samples - lead, 0)
+  sectors = end.ceil_div(sector_samples) + overhang_sectors - first_sector
+  @reader.read(first_sector, sectors, speeds[@slowness])
 }
 
 // Lists what the reads never agreed on, and still confirms whatever lies between those spans.

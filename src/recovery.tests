@@ -479,3 +479,41 @@ test "however bad the drive, the whole length comes out within the bounds" (
   expect outcome.sound.size == recording.size
   expect_bounded(recording, outcome, retries)
 }
+
+fn anchor_in(sound: [Sample], position: Int) -> Anchor {
+  Anchor.at(sound, 0, position) else panic("speech doesn't repeat")
+}
+
+test "a recovery takes up from an anchor, in the place that the anchor has" {
+  recording = speech(3 * second)
+  late = silence(20) + recording
+  (footing, expected, doubt) = each<(Footing, List<Sample>, Doubt?)>(
+    (:exact(anchor_in(recording, second)), recording, none),
+    (:shifted(anchor_in(late, second)), late, :shifted),
+  )
+  with Drive = drive_with(recording, Faults { jitter: 256 }) {
+    var recovery = Recovery.start(16), reads = Reads(2 * second)
+    recovery.resume(footing)
+    found = recovery.reread(edit reads)
+    expect found.start == second + 32 and found.end() >= 2 * second
+    expect found.sound == expected[found.start..found.end()]
+    expect found.doubts.all(each_doubt => each_doubt == doubt)
+    expect recovery.reader.reads == 2
+  }
+}
+
+test "going over a region again uses the same reads, and the same limit" {
+  recording = speech(3 * second)
+  holes = [Stretch { first: second, last: second + 99 }]
+  with Drive = drive_with(recording, Faults { jitter: 256, holes }) {
+    var recovery = Recovery.start(3), reads = Reads(2 * second)
+    recovery.resume(:exact(anchor_in(recording, second)))
+    expect recovery.reread(edit reads).doubts.all(doubt => doubt == :unconfirmed)
+
+    recovery.resume(:exact(anchor_in(recording, second + 100)))
+    found = recovery.reread(edit reads)
+    expect found.doubts.all(doubt => doubt is none)
+    expect found.sound == recording[second + 132..found.end()]
+    expect recovery.reader.reads == 5
+  }
+}

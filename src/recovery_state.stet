@@ -18,7 +18,7 @@ spec fn Recovery.matches_ledger(self) -> Bool {
   done = @ledger.done
   0 <= @context_start()
     and (@context_start() <= done or done == @length)
-    and (if @ledger.is_adrift { @ledger.settled > max_bridge })
+    and (if @is_lost() { @ledger.settled > region_samples })
     and @context == record[min(@context_start(), done)..]
     and 0 <= @known_start <= done <= @known_end()
     and @known[..done - @known_start] == record[@known_start..]

@@ -1,0 +1,47 @@
+// Lets a recovery take up at any point of the disc, and go over a region again from another point
+// with the reads that it already has. Only a second pass does either.
+part of recovery
+
+// What reads are lined up by, on taking up.
+pub type Footing =
+  | disc_start
+  | exact(Anchor)    // Verified sound.
+  | shifted(Anchor)  // Sound whose exact place isn't known, so that all that follows is `shifted`.
+  | lost(Size)       // Nothing. Sound from this position on goes where the reads land.
+
+// The reads for the region that ends at `end`. However it's gone over, they share one limit.
+pub type Reads {
+  pub readonly end: Size,
+  pub readonly attempts: Size = 0,
+  pub readonly readings: List<Reading> = [],
+}
+  claim every reading in @readings { asked_end(reading) <= @end + overrun - search_radius }
+
+pub fn Reads.new(end: Size) -> Reads { Reads { end } }
+
+pub fn Recovery.resume(edit self, footing: Footing) {
+  @anchor = match footing {
+    :exact(anchor) | :shifted(anchor) => anchor
+    :disc_start | :lost(_) => none
+  }
+
+  @context = @anchor?.piece else []
+  position = if footing is :lost(from) { from } else { @anchor_end() }
+  @ledger = Ledger.starting_at(position, @context, footing is :shifted(_) | :lost(_))
+  @known.clear()
+  @known_start = position
+}
+
+// Returns what the reads give from where the recovery stands to the region's end, or a little past
+// it. More are made only if those that it has aren't enough.
+pub fn Recovery.reread(edit self, edit reads: Reads) -> Record {
+  start = @ledger.done
+  var pool = Pool()
+  for reading in replace(edit reads.readings, []) { pool.add(reading, @anchor) }
+  if not pool.aligned.is_empty() { @advance(edit pool, reads.end) }
+  if @ledger.done < reads.end { @recover_until(edit pool, edit reads.attempts, reads.end) }
+  reads.readings = pool.into_readings()
+
+  progress = @take_progress()
+  Record(start, progress.sound, progress.spans + @ledger.spans)
+}
