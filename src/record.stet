@@ -23,6 +23,32 @@ pub fn Record.new(start: Size, take sound: List<Sample>, spans: [Span] = []) -> 
 
 pub fn Record.end(self) -> Int { @start + @sound.size }
 
+pub fn Record.sample_at(self, position: Int) -> Sample { @sound[position - @start] }
+
 pub fn Record.doubt_at(self, position: Int) -> Doubt? { @doubts[position - @start] }
 
 pub fn Record.between(self, from: Int, end: Int) -> [Sample] { @sound[from - @start..end - @start] }
+
+pub fn Record.doubts_between(self, from: Int, end: Int) -> [Doubt?] {
+  @doubts[from - @start..end - @start]
+}
+
+pub fn Record.has_doubts(self, from: Int, end: Int) -> Bool {
+  @doubts_between(from, end).any(doubt => doubt is not none)
+}
+
+pub fn Record.set(edit self, position: Int, sample: Sample, doubt: Doubt?) {
+  @sound[position - @start] = sample
+  @doubts[position - @start] = doubt
+}
+
+// Moves on along the recovery: lets go of the samples before `start`, and adds those of `next`.
+pub fn Record.slide(edit self, start: Size, next: Record) {
+  require @start <= start <= @end() == next.start
+
+  @sound.remove_range(0, start - @start)
+  @doubts.remove_range(0, start - @start)
+  @start = start
+  @sound.extend(next.sound)
+  @doubts.extend(next.doubts)
+}
