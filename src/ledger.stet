@@ -178,7 +178,7 @@ pub fn Ledger.lose_position(edit self) {
   @is_adrift = true
 }
 
-fn list_span(edit spans: List<Span>, start: Size, end: Size, doubt: Doubt) {
+pub fn list_span(edit spans: List<Span>, start: Size, end: Size, doubt: Doubt) {
   if start == end { return }
   if edit spans.last() is some(last) and last.end == start and last.doubt == doubt {
     last.end = end

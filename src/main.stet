@@ -1,20 +1,24 @@
-// reread DISC FOLDER
+// reread DISC FOLDER [--improve EARLIER]
 //
 // Puts the disc in the simulated drive, and saves what can be recovered from it in the folder.
 import cli
 import io
 import ./disc { DiscError }
 import ./drive { Drive, DriveError }
+import ./earlier { BadLine, Earlier, OtherLength }
 import ./fresh { MemoryTooLarge }
-import ./recovery { Recovery, Retries }
+import ./recovery { Progress, Recovery, Retries }
 import ./report { Tally }
+import ./second_pass { SecondPass }
 import ./simulator { Faults, Jitter, Rate, Simulator, Stretch }
+import ./window { Mismatch }
 
 // Recovers the sound on DISC, a file of raw CD audio, through a simulated drive. Saves it as
 // FOLDER/sound.raw, and lists every sample that isn't verified in FOLDER/doubts.txt.
 data Options {
   disc: cli.File,
   folder: cli.File,
+  improve: cli.File?,        // build on the recovery in this folder, and reread only its doubts
   retries: Retries = 16,     // extra reads allowed for each second of sound
   memory: Size = 256,        // sectors that the drive remembers
   jitter: Jitter = 100,      // samples by which a read may land off position
@@ -28,6 +32,7 @@ data Options {
 Options is cli.Cli {
   disc as "DISC",
   folder as "FOLDER",
+  improve as "--improve EARLIER",
   scratches as "--scratch FIRST-LAST",
   holes as "--hole FIRST-LAST"
 }
@@ -49,6 +54,8 @@ table Refusal       | message: LogLine {
   already_listed    | "that folder already holds a list of doubts"
   would_harm_disc   | "the recovery would overwrite the disc"
 }
+
+const no_match: LogLine = "the disc doesn't match the earlier recovery"
 
 // The sound is saved as the draft, and only gets its own name once its list has been saved. So a
 // sound never lacks its list, and a list with no draft beside it is that of a finished recovery.
@@ -74,10 +81,16 @@ fn recover(options: Options) -> Tally {
     draft: "{folder}/sound.unfinished",
   }
 
+  // This comes first, so that an unfinished recovery is refused before it could be discarded.
+  previous = if options.improve is some(given) { some(open_earlier(given.path())) } else { none }
   io.make_folders(folder)
   _lock = io.lock("{folder}/")
   discard_unfinished(options.disc.path(), outputs)
-  save_recovery(outputs, options.retries)
+  save_recovery(outputs, options.retries, previous)
+}
+
+fn open_earlier(folder: Path) -> Earlier {
+  earlier.open("{folder}/sound.raw", "{folder}/doubts.txt", Drive.length())
 }
 
 // Removes what's left of a run that was stopped before it named its sound.
@@ -100,7 +113,7 @@ fn discard_unfinished(disc_path: Path, outputs: Outputs) {
   }
 }
 
-fn save_recovery(outputs: Outputs, retries: Retries) -> Tally {
+fn save_recovery(outputs: Outputs, retries: Retries, take previous: Earlier? = none) -> Tally {
   claim never uses files except [files.read, io.save_with, io.rename_new]
   claim before io.save_with(path, _, _) { path == outputs.draft or path == outputs.doubts }
   claim before io.rename_new(from, to, _) {
@@ -116,7 +129,11 @@ fn save_recovery(outputs: Outputs, retries: Retries) -> Tally {
   // The inner save finishes first.
   var tally = Tally(), summary = ""
   io.save_with(outputs.doubts, add_doubt => io.save_with(outputs.draft, add_sound => {
-    (tally, summary) = extract(retries, add_sound, add_doubt)
+    (tally, summary) = if previous.take() is some(recovered) {
+      improve(recovered, retries, add_sound, add_doubt)
+    } else {
+      extract(retries, add_sound, add_doubt)
+    }
   }))
 
   io.rename_new(outputs.draft, outputs.sound)
@@ -138,12 +155,37 @@ fn extract(
   while recovery.next_region() is some(progress) {
     invariant tally.samples == recovery.ledger.taken_sound.size
 
-    add_sound(drive.to_bytes(progress.sound))
-    for span in progress.spans { add_doubt(report.line(span)) }
+    write(progress, add_sound, add_doubt)
     tally.add(progress)
   }
 
   (tally, report.summary(tally, recovery.reader, Drive.clock()))
+}
+
+// Does the same by a second pass.
+fn improve(
+  take previous: Earlier,
+  retries: Retries,
+  add_sound: fn([u8]) fails io.Error,
+  add_doubt: fn([u8]) fails io.Error,
+) -> (Tally, Text) {
+  var pass = SecondPass.start(previous, retries), tally = Tally()
+  while pass.next_second() is some(progress) {
+    write(progress, add_sound, add_doubt)
+    tally.add(progress)
+  }
+
+  summary = report.summary(tally, pass.recovery.reader, Drive.clock())
+  (tally, "{summary}\nnewly verified: {pass.newly_verified}")
+}
+
+fn write(
+  progress: Progress,
+  add_sound: fn([u8]) fails io.Error,
+  add_doubt: fn([u8]) fails io.Error,
+) {
+  add_sound(drive.to_bytes(progress.sound))
+  for span in progress.spans { add_doubt(report.line(span)) }
 }
 
 fn run(options: Options) -> Tally {
@@ -156,6 +198,10 @@ fn main() -> u8 {
     return match e {
       Refusal(refusal) => io.report(2, "reread: {refusal.message}")
       MemoryTooLarge(_) => io.report(2, "reread: the drive's memory is too large to empty")
+      BadLine(line) =>
+        io.report(2, "reread: line {line.number} of the earlier list {line.fault.message}")
+      OtherLength(_) => io.report(2, "reread: {no_match}: their lengths differ")
+      Mismatch(mismatch) => io.report(2, "reread: {no_match} at sample {mismatch.position}")
       DiscError(error) => io.report(2, "reread: {error.message}")
       DriveError(error) => io.report(2, "reread: {error.message}")
       io.Error(error) => io.report(2, "reread: {error}")

@@ -263,3 +263,116 @@ test "whatever fails, there's never a sound without its list"
     expect Fs.files.get("doubts.txt") == "0-0 unconfirmed 0:00.000\n".bytes
   }
 }
+
+// The recovery that the ticket's cases begin with. It has only guesses for 148 samples.
+const one_doubt = "2992-3139 unconfirmed 0:00.067\n"
+
+fn guessed_sound() -> List<u8> {
+  counting_disc()[..4 * 2992] + "????".repeat(148).bytes + counting_disc()[4 * 3140..]
+}
+
+// Also checks that the scene leaves the earlier recovery as it was.
+fn with_earlier(sound: [u8], doubts: Str, scene: fn()) {
+  with_disc(counting_disc(), () => {
+    write_file("earlier/sound.raw", sound)
+    write_file("earlier/doubts.txt", doubts)
+    scene()
+    expect read_file_bytes("earlier/sound.raw") == sound
+    expect read_file("earlier/doubts.txt") == doubts
+  })
+}
+
+fn expect_refused(command: Str, message: Str) {
+  expect run_command(command) == refusal(message)
+  for name in ["sound.raw", "doubts.txt", "sound.unfinished"] {
+    expect read_file_bytes("out/{name}") is none
+  }
+}
+
+test "a second pass verifies what was listed, and keeps what it can't read now" with scenarios {
+  with_earlier(guessed_sound(), one_doubt, () => {
+    summary = expect_exact(counting_disc(), "--improve earlier --hole 5000-5099")
+    expect summary.lines()[2..]
+      == ["verified: 6000 of 6000 samples", "doubtful: 0, in 0 spans", "newly verified: 148"]
+  })
+}
+
+test "what's still unreadable keeps its guess, and can be improved in turn" with scenarios {
+  with_earlier(guessed_sound(), one_doubt, () => {
+    expect run_command("disc partly --improve earlier --hole 3050-3059").exit_code == 1
+    expect read_file("partly/doubts.txt") == "3042-3097 unconfirmed 0:00.068\n"
+    expect read_file_bytes("partly/sound.raw")
+      == counting_disc()[..4 * 3042] + "????".repeat(56).bytes + counting_disc()[4 * 3098..]
+    expect expect_exact(counting_disc(), "--improve partly").lines()[4] == "newly verified: 56"
+  })
+}
+
+test "shifted sound is verified in its true place once the position reaches it" with scenarios {
+  sound = guessed_sound()[..4 * 3140] + counting_disc()[4 * 3090..4 * 5950]
+  with_earlier(sound, "{one_doubt}3140-5999 shifted 0:00.071\n", () => {
+    expect expect_exact(counting_disc(), "--improve earlier").lines()[4] == "newly verified: 3008"
+  })
+}
+
+test "another disc is refused" with scenarios {
+  with_earlier(guessed_sound(), one_doubt, () => {
+    write_file("letters", counting_disc().map(digit => digit - '0' + 'a'))
+    expect_refused("letters out --improve earlier", "{no_match} at sample 0")
+    write_file("short", counting_disc()[4..])
+    expect_refused("short out --improve earlier", "{no_match}: their lengths differ")
+  })
+}
+
+test "so is one that differs in a single verified sample" with scenarios {
+  sound = guessed_sound()[..4 * 2950] + "xxxx".bytes + guessed_sound()[4 * 2951..]
+  with_earlier(sound, one_doubt, () => {
+    expect_refused("disc out --improve earlier", "{no_match} at sample 2950")
+  })
+}
+
+test "a list whose spans overlap is refused" with scenarios {
+  with_earlier(guessed_sound(), "{one_doubt}3139-3200 unconfirmed 0:00.071\n", () => {
+    expect_refused(
+      "disc out --improve earlier",
+      "line 2 of the earlier list is out of order, or overlaps the one before",
+    )
+  })
+}
+
+test "a recovery that lacks its sound or its list is refused, and left as it is" with scenarios {
+  (present, missing) = each(("doubts.txt", "sound.raw"), ("sound.raw", "doubts.txt"))
+  with_disc("abcd", () => {
+    write_file("earlier/{present}", "abcd")
+    write_file("earlier/sound.unfinished", "abcd")
+    expect_refused(
+      "disc {each("out", "earlier")} --improve earlier",
+      "\"earlier/{missing}\": no such file or folder",
+    )
+    expect read_file("earlier/{present}") == "abcd"
+    expect read_file("earlier/sound.unfinished") == "abcd"
+  })
+}
+
+test "a recovery isn't improved in place" with scenarios {
+  with_earlier(guessed_sound(), one_doubt, () => {
+    expect_refused("disc earlier --improve earlier", "that folder already holds a recovery")
+  })
+}
+
+test "whatever fails, a second pass is saved whole or not at all" with scenarios {
+  with_earlier(guessed_sound(), one_doubt, () => {
+    check_all_or_nothing("disc out --improve earlier --memory 1", ignored_files: [
+      "out/doubts.txt",
+      "out/sound.unfinished",
+    ])
+  })
+}
+
+test "two second passes into one folder take turns" with scenarios {
+  command = "disc out --improve earlier --memory 1"
+  with_earlier(
+    guessed_sound(),
+    one_doubt,
+    () => check_concurrent(command, "{command} --hole 3050-3059"),
+  )
+}

@@ -37,6 +37,20 @@ pub fn Record.has_doubts(self, from: Int, end: Int) -> Bool {
   @doubts_between(from, end).any(doubt => doubt is not none)
 }
 
+// Returns false, too, if the record doesn't reach that far.
+pub fn Record.is_all(self, doubt: Doubt?, from: Int, end: Int) -> Bool {
+  @start <= from and end <= @end() and @doubts_between(from, end).all(other => other == doubt)
+}
+
+// Adds the doubts in `from..end` to a list that has those before.
+pub fn Record.list_doubts(self, edit spans: List<Span>, from: Size, end: Size) {
+  for position in from..end {
+    if @doubt_at(position) is some(doubt) {
+      ledger.list_span(edit spans, position, position + 1, doubt)
+    }
+  }
+}
+
 pub fn Record.set(edit self, position: Int, sample: Sample, doubt: Doubt?) {
   @sound[position - @start] = sample
   @doubts[position - @start] = doubt

@@ -19,6 +19,15 @@ pub type Reads {
 
 pub fn Reads.new(end: Size) -> Reads { Reads { end } }
 
+// Whether it has got to `position` exactly, with an anchor that's in reach and not before
+// `earliest`.
+pub fn Recovery.can_carry_on(self, position: Int, earliest: Int) -> Bool {
+  not @ledger.is_adrift
+    and @ledger.done >= position
+    and @anchor_position() >= earliest
+    and not @is_anchor_too_far()
+}
+
 pub fn Recovery.resume(edit self, footing: Footing) {
   @anchor = match footing {
     :exact(anchor) | :shifted(anchor) => anchor
