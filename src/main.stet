@@ -49,10 +49,11 @@ fn Options.faults(self) -> Faults {
   }
 }
 
-table Refusal       | message: LogLine {
-  already_recovered | "that folder already holds a recovery"
-  already_listed    | "that folder already holds a list of doubts"
-  would_harm_disc   | "the recovery would overwrite the disc"
+table Refusal        | message: LogLine {
+  already_recovered  | "that folder already holds a recovery"
+  already_listed     | "that folder already holds a list of doubts"
+  would_harm_disc    | "the recovery would overwrite the disc"
+  would_harm_earlier | "the recovery would overwrite the earlier one"
 }
 
 const no_match: LogLine = "the disc doesn't match the earlier recovery"
@@ -70,8 +71,8 @@ claim never uses files except [
   save_recovery,
 ]
 
-claim before discard_unfinished(_, _) { io.lock returned _ }
-claim before save_recovery(_, _) { io.lock returned _ }
+claim before discard_unfinished(_, _, _) { io.lock returned _ }
+claim before save_recovery(_, _, _) { io.lock returned _ }
 
 fn recover(options: Options) -> Tally {
   folder = options.folder.path()
@@ -82,29 +83,38 @@ fn recover(options: Options) -> Tally {
   }
 
   // This comes first, so that an unfinished recovery is refused before it could be discarded.
-  previous = if options.improve is some(given) { some(open_earlier(given.path())) } else { none }
+  var previous: Earlier? = none, earlier_files = List<Path>()
+  if options.improve is some(given) {
+    earlier_files = ["{given.path()}/sound.raw", "{given.path()}/doubts.txt"]
+    previous = earlier.open(earlier_files[0], earlier_files[1], Drive.length())
+  }
+
   io.make_folders(folder)
   _lock = io.lock("{folder}/")
-  discard_unfinished(options.disc.path(), outputs)
+  discard_unfinished(options.disc.path(), earlier_files, outputs)
   save_recovery(outputs, options.retries, previous)
 }
 
-fn open_earlier(folder: Path) -> Earlier {
-  earlier.open("{folder}/sound.raw", "{folder}/doubts.txt", Drive.length())
-}
-
 // Removes what's left of a run that was stopped before it named its sound.
-fn discard_unfinished(disc_path: Path, outputs: Outputs) {
+fn discard_unfinished(disc_path: Path, earlier_files: [Path], outputs: Outputs) {
   claim never uses files except [files.read, io.remove]
   claim before io.remove(path, _) {
     (path == outputs.doubts or path == outputs.draft)
       and last io.is_same_file(disc_path, path) returned false
+      and (every file in earlier_files { last io.is_same_file(file, path) returned false })
       and io.exists(outputs.draft) returned true
       and last io.exists(outputs.sound) returned false
   }
 
   if io.is_same_file(disc_path, outputs.doubts) or io.is_same_file(disc_path, outputs.draft) {
     fail Refusal.would_harm_disc
+  }
+
+  // Links can give an earlier recovery's files these names too.
+  for file in earlier_files {
+    if io.is_same_file(file, outputs.doubts) or io.is_same_file(file, outputs.draft) {
+      fail Refusal.would_harm_earlier
+    }
   }
 
   if io.exists(outputs.draft) and not io.exists(outputs.sound) {

@@ -355,7 +355,7 @@ test "a recovery that lacks its sound or its list is refused, and left as it is"
 
 test "a recovery isn't improved in place" with scenarios {
   with_earlier(guessed_sound(), one_doubt, () => {
-    expect_refused("disc earlier --improve earlier", "that folder already holds a recovery")
+    expect_refused("disc earlier --improve earlier", "the recovery would overwrite the earlier one")
   })
 }
 

@@ -49,3 +49,20 @@ ln -s earlier/sound.raw nested/sound.unfinished
 "$PROGRAM" disc.raw nested
 cmp disc.raw nested/earlier/sound.raw
 cmp disc.raw nested/sound.raw
+
+# A second pass mends the hole.
+"$PROGRAM" disc.raw mended --improve holed
+cmp disc.raw mended/sound.raw
+test ! -s mended/doubts.txt
+
+# An earlier recovery whose files are links to a stopped run's doesn't lose them.
+mkdir -p salvaged/stopped
+cp holed/sound.raw salvaged/stopped/sound.unfinished
+cp holed/doubts.txt salvaged/stopped/doubts.txt
+ln -s stopped/sound.unfinished salvaged/sound.raw
+ln -s stopped/doubts.txt salvaged/doubts.txt
+code=0
+"$PROGRAM" disc.raw salvaged/stopped --improve salvaged || code=$?
+test "$code" = 2
+cmp holed/sound.raw salvaged/sound.raw
+cmp holed/doubts.txt salvaged/doubts.txt
