@@ -2,45 +2,14 @@ import io
 import random
 import system { FakeDisk }
 import tasks
-import ./bench { drive_with }
+import ./bench { Mistake, Request, Spy, any_damage, drive_with }
 import ./disc
 import ./simulator { Faults, Jitter, Rate, Simulator, Stretch }
-import ./sounds { clicks, hiss, silence, speech, tone }
+import ./sounds { any_recording, silence, speech, tone }
 
 with Fs, Disk, FileInfo, FileControl = FakeDisk.new()
 
 const second = 44_100
-
-data Request { first_sector: Size, sectors: Size, speed: Speed }
-
-// What one of each region's reads, counted from 0, gets wrong at the position `at`. It's for a
-// drive with no jitter or drops of its own.
-data Mistake { attempt: Size, at: Size, dropped: Size = 0, flipped: Sample = 0 }
-
-// Notes each request for the recording, as opposed to the lead-out, and makes the mistakes.
-type Spy { mistakes: List<Mistake>, requests: List<Request> = [] }
-
-Spy is Drive {
-  forward length, clock
-
-  fn read(edit self, first_sector: Size, sectors: Size, speed: Speed) -> Drive.read {
-    if first_sector * 588 >= Drive.length() { return Drive.read(first_sector, sectors, speed) }
-    mistakes = @mistakes.filter(mistake => mistake.attempt == @requests.size)
-    @requests.push(Request { first_sector, sectors, speed })
-    if mistakes.is_empty() { return Drive.read(first_sector, sectors, speed) }
-
-    :sound(whole) = Drive.read(first_sector, sectors + 1, speed) else panic("the disc is readable")
-    var samples = whole
-    for mistake in mistakes {
-      at = mistake.at - first_sector * 588
-      if not (0 <= at < sectors * 588) { continue }
-      samples[at] ^= mistake.flipped
-      samples.remove_range(at, at + mistake.dropped)
-    }
-
-    :sound(samples[..sectors * 588])
-  }
-}
 
 // `regions` has the requests that were made for each region.
 data Outcome { sound: List<Sample> = [], spans: List<Span> = [], regions: List<List<Request>> = [] }
@@ -400,32 +369,6 @@ test "a disc of 20 MB is recovered in 4 MB of memory" {
   })
 
   expect samples == length
-}
-
-// Lengths of every order of size, from one sample to several seconds.
-fn any_length(edit rng: random.Rng) -> Size { 1 + rng.below(1 << rng.between(4, 18)) }
-
-fn any_recording(edit rng: random.Rng) -> List<Sample> {
-  var recording = List<Sample>()
-  for _ in 0..rng.between(1, 8) {
-    length = any_length(edit rng)
-    recording.extend(match rng.below(5) {
-      0 => speech(length, rng.next())
-      1 => hiss(length, rng.next())
-      2 => clicks(length, rng.next())
-      3 => tone(length, rng.between(2, 1500))
-      else => silence(length)
-    })
-  }
-
-  recording
-}
-
-fn any_damage(edit rng: random.Rng, disc_length: Size) -> List<Stretch> {
-  List.filled_by(rng.below(3), _ => {
-    first = rng.below(disc_length)
-    Stretch { first, last: first + any_length(edit rng) }
-  })
 }
 
 fn expect_any_disc_is_honest(seed: u64) {

@@ -31,3 +31,22 @@ pub fn clicks(length: Size, seed: u64) -> List<Sample> {
 pub fn counting() -> List<Sample> {
   List.filled_by(6000, at => at.zero_pad(4).bytes.le32(0) else panic("it has four digits"))
 }
+
+// Lengths of every order of size, from one sample to several seconds.
+pub fn any_length(edit rng: random.Rng) -> Size { 1 + rng.below(1 << rng.between(4, 18)) }
+
+pub fn any_recording(edit rng: random.Rng) -> List<Sample> {
+  var recording = List<Sample>()
+  for _ in 0..rng.between(1, 8) {
+    length = any_length(edit rng)
+    recording.extend(match rng.below(5) {
+      0 => speech(length, rng.next())
+      1 => hiss(length, rng.next())
+      2 => clicks(length, rng.next())
+      3 => tone(length, rng.between(2, 1500))
+      else => silence(length)
+    })
+  }
+
+  recording
+}
