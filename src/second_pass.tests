@@ -1,0 +1,180 @@
+import io
+import system { FakeDisk }
+import ./bench { Mistake, Request, Spy, drive_with }
+import ./drive { Drive, Sample }
+import ./ledger { Doubt }
+import ./record { Record }
+import ./report
+import ./simulator { Faults, Stretch }
+import ./sounds { silence, speech }
+import ./window { Mismatch }
+
+with Fs, Disk, FileInfo, FileControl = FakeDisk.new()
+
+const second = 44_100
+
+// `reads` has the requests that were made for each second, and last, those made after them all.
+data Outcome { sound: List<Sample> = [], spans: List<Span> = [], reads: List<List<Request>> = [] }
+
+fn Outcome.record(self) -> Record { Record(0, @sound, @spans) }
+
+fn Outcome.read_counts(self) -> List<Int> { @reads.map(requests => requests.size) }
+
+fn span(start: Size, end: Size, doubt: Doubt = :unconfirmed) -> Span { Span { start, end, doubt } }
+
+// An earlier recovery whose shifted sound is `late`, and whose other listed samples are all wrong.
+fn recovery_of(recording: [Sample], spans: [Span], late: Int = 20) -> Outcome {
+  var sound = copy recording
+  for listed in spans {
+    for at in listed.start..listed.end {
+      sound[at] = if listed.doubt == :shifted {
+        recording.get(at - late) else 0
+      } else {
+        ~recording[at]
+      }
+    }
+  }
+
+  Outcome { sound, spans }
+}
+
+fn opened(before: Outcome) -> Earlier {
+  io.save("sound", drive.to_bytes(before.sound))
+  io.save("list", before.spans.map(listed => report.line(listed)).join(""))
+  earlier.open("sound", "list", before.sound.size)
+}
+
+fn drive_faults(holes: [Stretch] = [], seed: u64 = 0) -> Faults {
+  Faults { seed, memory: 100, jitter: 256, holes }
+}
+
+fn improved(
+  recording: [Sample],
+  before: Outcome,
+  faults: Faults = drive_faults(),
+  retries: Retries = 16,
+  mistakes: [Mistake] = [],
+) -> Outcome {
+  var outcome = Outcome {}, spy = Spy { mistakes }
+  with Drive = drive_with(recording, faults) {
+    var pass = SecondPass.start(opened(before), retries)
+    loop {
+      step = with Drive = edit spy { pass.next_second() }
+      outcome.reads.push(replace(edit spy.requests, []))
+      progress = step else break
+      outcome.sound.extend(progress.sound)
+      outcome.spans.extend(progress.spans)
+    }
+
+    expect pass.newly_verified == listed_count(before) - listed_count(outcome)
+  }
+
+  expect_no_worse(before, outcome)
+  expect_bounded(before, outcome, retries)
+  outcome
+}
+
+fn listed_count(outcome: Outcome) -> Int { outcome.spans.sum(listed => listed.end - listed.start) }
+
+fn expect_no_worse(before: Outcome, after: Outcome) {
+  expect after.sound.size == before.sound.size
+  for at in 1..after.spans.size {
+    (one, next) = (after.spans[at - 1], after.spans[at])
+    expect one.end < next.start or (one.end == next.start and one.doubt != next.doubt)
+  }
+
+  (was, now) = (before.record(), after.record())
+  for at in 0..was.end() {
+    if now.doubts[at] == was.doubts[at] {
+      expect now.sound[at] == was.sound[at]
+    } else {
+      expect was.doubts[at] is not none and now.doubts[at] is none | some(:shifted)
+    }
+  }
+}
+
+fn expect_bounded(before: Outcome, after: Outcome, retries: Retries) {
+  for at, requests in after.reads[..after.reads.size - 1] {
+    has_doubts =
+      before.spans.any(listed => listed.start < (at + 1) * second and listed.end > at * second)
+    expect requests.size <= if has_doubts { retries + 2 } else { 0 }
+    expect requests.all(request => request.sectors <= 6 * 75 + 10)
+  }
+}
+
+fn expect_perfect(recording: [Sample], outcome: Outcome) {
+  expect outcome.spans == []
+  expect outcome.sound.common_prefix(recording).size == recording.size
+}
+
+test "only the seconds with a listed sample are reread, and twice is enough" {
+  recording = speech(4 * second + 10)
+  (start, end, counts) = each<(Size, Size, List<Int>)>(
+    (0, 1, [2, 0, 0, 0, 0, 0]),
+    (second - 1, second, [2, 0, 0, 0, 0, 0]),
+    (2 * second, 2 * second + 1, [0, 0, 2, 0, 0, 0]),
+    (2 * second - 9, 3 * second, [0, 2, 2, 0, 0, 0]),
+    (4 * second + 9, 4 * second + 10, [0, 0, 0, 0, 2, 0]),
+  )
+  outcome = improved(recording, recovery_of(recording, [span(start, end)]))
+  expect_perfect(recording, outcome)
+  expect outcome.read_counts() == counts
+}
+
+test "a span shrinks and splits around what still can't be read" {
+  recording = speech(3 * second)
+  holes = [Stretch { first: 50_000, last: 50_099 }, Stretch { first: 88_000, last: 88_999 }]
+  before = recovery_of(recording, [span(40_000, 100_000, :unanchored)])
+  outcome = improved(recording, before, drive_faults(holes))
+  expect outcome.spans == [span(49_992, 50_136, :unanchored), span(87_992, 89_032, :unanchored)]
+}
+
+test "a guess doesn't count as a read, even if it's right" {
+  recording = speech(9000)
+  before = Outcome { sound: recording, spans: [span(3000, 3001)] }
+  mistakes = [1, 2].map(attempt => Mistake { attempt, at: 3000, flipped: u32(attempt) })
+  expect improved(recording, before, Faults {}, 1, mistakes).spans == before.spans
+}
+
+test "two reads don't carry the position across a pause in verified sound" {
+  recording = speech(2 * second - 3000) + silence(3500) + speech(second, 2)
+  before = recovery_of(recording, [span(2 * second + 500, 3 * second + 500)])
+  mistakes = [0, 1].map(attempt => Mistake { attempt, at: 2 * second - 1000, dropped: 50 })
+  expect_perfect(recording, improved(recording, before, Faults {}, 16, mistakes))
+}
+
+test "reads are lined up across seconds of silence that aren't reread" {
+  recording = speech(second) + silence(4 * second) + speech(second, 2)
+  before = recovery_of(recording, [span(20_000, second), span(5 * second, 6 * second)])
+  outcome = improved(recording, before)
+  expect_perfect(recording, outcome)
+  expect outcome.read_counts()[1..] == [0, 0, 0, 0, 3, 0]
+}
+
+test "once a long hole can be read, the shifted sound after it is verified in its true place" {
+  recording = speech(9 * second)
+  spans = [span(5000, 7 * second), span(7 * second, 9 * second, :shifted)]
+  expect_perfect(recording, improved(recording, recovery_of(recording, spans, each(-200, 0, 20))))
+}
+
+test "while it can't, the shifted sound is kept, and isn't reread" {
+  recording = speech(9 * second)
+  before = recovery_of(recording, [span(5000, 7 * second), span(7 * second, 9 * second, :shifted)])
+  holes = [Stretch { first: 5000, last: 7 * second - 1 }]
+  outcome = improved(recording, before, drive_faults(holes), 1)
+  expect outcome.spans == before.spans
+  expect outcome.read_counts()[7..9] == [0, 0]
+}
+
+test "a verified sample that differs is refused only in a second that's reread" {
+  recording = speech(4 * second)
+  var before = recovery_of(recording, [span(60_000, 60_100), span(100_000, 100_100)])
+  position =
+    each(0, second - 1, second + 32, 2 * second - 1, 2 * second, 3 * second - 1, 3 * second)
+  before.sound[position] ^= 1
+  if second <= position < 3 * second {
+    expect improved(recording, before) fails Mismatch { position }
+  } else {
+    expect improved(recording, before).spans == []
+  }
+}
