@@ -7,6 +7,7 @@ import ./disc { DiscError }
 import ./drive { Drive, DriveError }
 import ./earlier { BadLine, Earlier, OtherLength }
 import ./fresh { MemoryTooLarge }
+import ./recognition { Unrecognized }
 import ./recovery { Progress, Recovery, Retries }
 import ./report { Tally }
 import ./second_pass { SecondPass }
@@ -212,6 +213,8 @@ fn main() -> u8 {
         io.report(2, "reread: line {line.number} of the earlier list {line.fault.message}")
       OtherLength(_) => io.report(2, "reread: {no_match}: their lengths differ")
       Mismatch(mismatch) => io.report(2, "reread: {no_match} at sample {mismatch.position}")
+      Unrecognized(_) =>
+        io.report(2, "reread: {no_match}: no read holds any distinct sound from it")
       DiscError(error) => io.report(2, "reread: {error.message}")
       DriveError(error) => io.report(2, "reread: {error.message}")
       io.Error(error) => io.report(2, "reread: {error}")

@@ -323,7 +323,19 @@ test "another disc is refused" with scenarios {
   })
 }
 
-test "so is one that differs in a single verified sample" with scenarios {
+test "a recovery with no doubts is copied, but only for its own disc" with scenarios {
+  with_earlier(counting_disc(), "", () => {
+    write_file("other", drive.to_bytes(speech(6000)))
+    expect_refused(
+      "other out --improve earlier",
+      "{no_match}: no read holds any distinct sound from it",
+    )
+    summary = expect_exact(counting_disc(), "--improve earlier").lines()
+    expect summary[1].starts_with("reads: 1,") and summary[4] == "newly verified: 0"
+  })
+}
+
+test "a disc that differs in a single verified sample is refused" with scenarios {
   sound = guessed_sound()[..4 * 2950] + "xxxx".bytes + guessed_sound()[4 * 2951..]
   with_earlier(sound, one_doubt, () => {
     expect_refused("disc out --improve earlier", "{no_match} at sample 2950")

@@ -1,4 +1,5 @@
 // A stretch of a recovery, in which any sample's value and doubt can be looked up by its position.
+import ./anchor { anchor_samples, find_near, search_radius }
 import ./drive { Sample }
 import ./ledger { Doubt, Span }
 
@@ -8,6 +9,9 @@ pub type Record {
   pub readonly doubts: List<Doubt?>,  // A verified sample has none.
 }
   claim @doubts.size == @sound.size
+
+// Whether reads agreed on the sound, wherever it belongs.
+pub fn is_agreed(doubt: Doubt?) -> Bool { doubt is none or doubt == :shifted }
 
 // The sound begins at `start`, and is verified apart from the spans, which may reach outside it.
 pub fn Record.new(start: Size, take sound: List<Sample>, spans: [Span] = []) -> Record {
@@ -33,6 +37,10 @@ pub fn Record.doubts_between(self, from: Int, end: Int) -> [Doubt?] {
   @doubts[from - @start..end - @start]
 }
 
+pub fn Record.part(self, from: Size, end: Int) -> Record {
+  Record { start: from, sound: @between(from, end), doubts: @doubts_between(from, end) }
+}
+
 pub fn Record.has_doubts(self, from: Int, end: Int) -> Bool {
   @doubts_between(from, end).any(doubt => doubt is not none)
 }
@@ -40,6 +48,39 @@ pub fn Record.has_doubts(self, from: Int, end: Int) -> Bool {
 // Returns false, too, if the record doesn't reach that far.
 pub fn Record.is_all(self, doubt: Doubt?, from: Int, end: Int) -> Bool {
   @start <= from and end <= @end() and @doubts_between(from, end).all(other => other == doubt)
+}
+
+// Returns the position of the first piece in `from..end` that's verified or `shifted`, and doesn't
+// repeat nearby.
+pub fn Record.first_distinct(self, from: Int, end: Int) -> Int? {
+  var position = max(from, @start)
+  while position + anchor_samples <= min(end, @end()) {
+    doubt = @doubt_at(position)
+    if not is_agreed(doubt) or not @is_all(doubt, position, position + anchor_samples) {
+      position += 1
+      continue
+    }
+
+    piece = @between(position, position + anchor_samples)
+    if find_near(piece, @sound, position - @start, search_radius) is :once(_) { return position }
+    position += anchor_samples
+  }
+
+  none
+}
+
+// Looks for the distinct pieces in `from..end` in other sound, which begins at `start`. Returns how
+// much later that has the first that it holds near its place.
+pub fn Record.offset_in(self, sound: [Sample], start: Int, from: Int, end: Int) -> Int? {
+  var next = from
+  while @first_distinct(next, end) is some(position) {
+    next = position + anchor_samples
+    if find_near(@between(position, next), sound, position - start, search_radius) is :once(at) {
+      return start + at - position
+    }
+  }
+
+  none
 }
 
 // Adds the doubts in `from..end` to a list that has those before.

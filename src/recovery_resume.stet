@@ -54,3 +54,14 @@ pub fn Recovery.reread(edit self, edit reads: Reads) -> Record {
   progress = @take_progress()
   Record(start, progress.sound, progress.spans + @ledger.spans)
 }
+
+// Adds a read that begins just before `from`. Returns false if no more are allowed.
+pub fn Recovery.read_again(edit self, edit reads: Reads, from: Int) -> Bool {
+  if reads.attempts >= @retries + 2 { return false }
+  reads.attempts += 1
+  if @read(from, lead_sectors, reads.end, is_retry: reads.attempts > 2) is some(reading) {
+    reads.readings.push(reading)
+  }
+
+  true
+}

@@ -3,6 +3,7 @@ import ./anchor { clear_radius }
 import ./earlier { Earlier }
 import ./landmark
 import ./ledger { Span }
+import ./recognition { Recognition }
 import ./recovery { Footing, Progress, Reads, Recovery, Retries, max_bridge, region_samples }
 import ./window { Window }
 
@@ -13,6 +14,7 @@ pub type SecondPass {
   earlier: Earlier,
   pub readonly recovery: Recovery,
   window: Window = Window(),
+  recognition: Recognition = Recognition(),
   pub readonly done: Size = 0,  // How many samples have been handed on.
   spans: List<Span> = [],       // Between seconds, this has only a span that may yet grow.
   pub readonly newly_verified: Size = 0,
@@ -22,17 +24,25 @@ pub fn SecondPass.start(take earlier: Earlier, retries: Retries) -> SecondPass {
   SecondPass { earlier, recovery: Recovery.start(retries) }
 }
 
-// Returns the next second of the improved recovery, or none after the last.
+// Returns the next second of the improved recovery, or none after the last. Until then, the disc
+// may yet turn out to be another one, so nothing can be kept.
 pub fn SecondPass.next_second(edit self) -> Progress? {
   length = @earlier.length
-  if @done == length { return none }
+  if @done == length {
+    @recognition.insist(edit @recovery)
+    return none
+  }
+
   end = min(@done + region_samples, length)
 
   // Reads go on past their second, so the window has the next one too.
   @window.slide(max(@done - history, 0), @earlier.read_until(min(end + region_samples, length)))
-  if @window.earlier.has_doubts(@done, end) {
-    var reads = Reads(end)
-    @verify(edit reads)
+  var reads = Reads(end)
+  if @window.earlier.has_doubts(@done, end) { @verify(edit reads) }
+  if reads.attempts == 0 {
+    @recognition.offer(@window.earlier, @done, end, length)
+  } else {
+    @recognition.look_in(reads.readings, @window.earlier)
   }
 
   @take_progress(end)

@@ -3,10 +3,11 @@ import system { FakeDisk }
 import ./bench { Mistake, Request, Spy, drive_with }
 import ./drive { Drive, Sample }
 import ./ledger { Doubt }
+import ./recognition { Unrecognized }
 import ./record { Record }
 import ./report
 import ./simulator { Faults, Stretch }
-import ./sounds { silence, speech }
+import ./sounds { silence, speech, tone }
 import ./window { Mismatch }
 
 with Fs, Disk, FileInfo, FileControl = FakeDisk.new()
@@ -94,6 +95,7 @@ fn expect_no_worse(before: Outcome, after: Outcome) {
 }
 
 fn expect_bounded(before: Outcome, after: Outcome, retries: Retries) {
+  expect Set.of(after.reads[after.reads.size - 1].map(request => request.first_sector)).size <= 3
   for at, requests in after.reads[..after.reads.size - 1] {
     has_doubts =
       before.spans.any(listed => listed.start < (at + 1) * second and listed.end > at * second)
@@ -177,4 +179,58 @@ test "a verified sample that differs is refused only in a second that's reread" 
   } else {
     expect improved(recording, before).spans == []
   }
+}
+
+test "another disc is refused, even if it has the same silence or tone" {
+  shared = if each(true, false) { silence(2 * second) } else { tone(2 * second, 441) }
+  spans = each<List<Span>>(
+    [],
+    [span(500, 600)],
+    [span(3 * second, 3 * second + 100)],
+    [span(second, 2 * second + 100, :unanchored), span(2 * second + 100, 4 * second, :shifted)],
+  )
+  before = recovery_of(shared + speech(2 * second), spans)
+  expect improved(shared + speech(2 * second, 2), before, retries: 2) fails Unrecognized {}
+}
+
+test "so is one that has the same sound in another place" {
+  recording = speech(2 * second)
+  expect improved(
+    silence(1000) + recording[..2 * second - 1000],
+    recovery_of(recording, []),
+  ) fails Unrecognized {}
+}
+
+test "with no distinct sound to go by, no disc is recognized" {
+  (recording, spans) =
+    each<(List<Sample>, List<Span>)>(([], []), (silence(9000), []), (speech(9000), [span(0, 9000)]))
+  expect improved(recording, recovery_of(recording, spans)) fails Unrecognized {}
+}
+
+test "a disc is recognized by its first, middle or last second, and no others are read" {
+  recording = speech(10 * second)
+  readable = each(0..10)
+  holes = List
+    .filled_by(10, at => Stretch { first: at * second, last: (at + 1) * second - 1 })
+    .filter(hole => hole.first != readable * second)
+  before = recovery_of(recording, [])
+  if [0, 5, 9].find(readable) is some(failures) {
+    expect improved(recording, before, drive_faults(holes), 1).reads[10].size == 3 * failures + 1
+  } else {
+    expect improved(recording, before, drive_faults(holes), 1) fails Unrecognized {}
+  }
+}
+
+test "shifted sound is enough to recognize a disc, and so is a short stretch among doubts" {
+  recording = silence(7 * second) + speech(9000)
+  spans = [
+    span(5 * second, 7 * second + 7, :unanchored),
+    span(7 * second + 7, 7 * second + 9000, :shifted),
+  ]
+  expect improved(recording, recovery_of(recording, spans)).spans == spans
+
+  expect_perfect(
+    speech(9000),
+    improved(speech(9000), recovery_of(speech(9000), [span(0, 4001), span(4033, 9000)])),
+  )
 }

@@ -1,0 +1,53 @@
+// Decides whether the disc is the one that the earlier recovery was made from.
+import ./fresh { Reading }
+import ./record { Record }
+import ./recovery { Reads, Recovery }
+
+const max_spares = 3
+
+pub type Recognition {
+  pub readonly is_recognized: Bool = false,
+  // Seconds that weren't reread, and can be if that doesn't settle it. They're in order.
+  spares: List<Record> = [],
+}
+  claim @spares.size <= max_spares
+
+// No read held any of the earlier recovery's distinct sound.
+pub type Unrecognized {}
+
+pub fn Recognition.new() -> Recognition { Recognition {} }
+
+pub fn Recognition.look_in(edit self, readings: [Reading], earlier: Record) {
+  @is_recognized = @is_recognized or readings.any(reading => is_from(reading, earlier))
+}
+
+fn is_from(reading: Reading, earlier: Record) -> Bool {
+  start = reading.asked_start
+  earlier.offset_in(reading.samples, start, start, start + reading.samples.size) is not none
+}
+
+// Keeps the first and last seconds that have distinct sound, and the one nearest the disc's middle,
+// since one stretch of damage is least likely to cover those.
+pub fn Recognition.offer(edit self, earlier: Record, start: Size, end: Size, length: Size) {
+  if @is_recognized or earlier.first_distinct(start, end) is none { return }
+  if @spares.size == max_spares {
+    is_last_nearer = (@spares[2].start - length / 2).abs() < (@spares[1].start - length / 2).abs()
+    _ = @spares.remove(if is_last_nearer { 1 } else { 2 })
+  }
+
+  @spares.push(earlier.part(start, end))
+}
+
+// Fails unless some read has held the earlier sound, or one of the spare seconds does now.
+pub fn Recognition.insist(edit self, edit recovery: Recovery) {
+  claim if succeeds { @is_recognized }
+
+  for spare in replace(edit @spares, []) {
+    var reads = Reads(spare.end())
+    while not @is_recognized and recovery.read_again(edit reads, spare.start) {
+      @look_in(reads.readings.last_items(1), spare)
+    }
+  }
+
+  if not @is_recognized { fail Unrecognized {} }
+}
