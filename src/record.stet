@@ -45,6 +45,15 @@ pub fn Record.has_doubts(self, from: Int, end: Int) -> Bool {
   @doubts_between(from, end).any(doubt => doubt is not none)
 }
 
+pub fn Record.last_where(self, from: Int, end: Int, is_wanted: fn(Doubt?) -> Bool) -> Int? {
+  from + try @doubts_between(from, end).find_last_where(is_wanted)
+}
+
+// Where the last of the sound that reads agreed on ends, or the record's start if there's none.
+pub fn Record.agreed_end(self) -> Int {
+  (@last_where(@start, @end(), doubt => is_agreed(doubt)) else return @start) + 1
+}
+
 // Returns false, too, if the record doesn't reach that far.
 pub fn Record.is_all(self, doubt: Doubt?, from: Int, end: Int) -> Bool {
   @start <= from and end <= @end() and @doubts_between(from, end).all(other => other == doubt)

@@ -1,8 +1,8 @@
 // Works through an earlier recovery a second at a time, and rereads just those that have doubts.
-import ./anchor { clear_radius }
+import ./anchor { Anchor, clear_radius }
 import ./earlier { Earlier }
-import ./landmark
-import ./ledger { Span }
+import ./landmark { Search }
+import ./ledger { Doubt, Span }
 import ./recognition { Recognition }
 import ./recovery { Footing, Progress, Reads, Recovery, Retries, max_bridge, region_samples }
 import ./window { Window }
@@ -38,7 +38,7 @@ pub fn SecondPass.next_second(edit self) -> Progress? {
   // Reads go on past their second, so the window has the next one too.
   @window.slide(max(@done - history, 0), @earlier.read_until(min(end + region_samples, length)))
   var reads = Reads(end)
-  if @window.earlier.has_doubts(@done, end) { @verify(edit reads) }
+  if @window.earlier.has_doubts(@done, end) { @reread(edit reads) }
   if reads.attempts == 0 {
     @recognition.offer(@window.earlier, @done, end, length)
   } else {
@@ -57,24 +57,68 @@ fn SecondPass.take_progress(edit self, end: Size) -> Progress {
   Progress { sound: @window.best.between(start, end), spans: replace(edit @spans, kept) }
 }
 
-// Rereads the second, if the exact position can be carried to it.
-fn SecondPass.verify(edit self, edit reads: Reads) {
-  anchor = landmark.last_anchor(@window.best, none, @earliest_anchor(), @done)
-  if not @recovery.can_carry_on(@done, anchor?.position else 0) {
-    if anchor is none and @earliest_anchor() > 0 { return }
-    @recovery.resume(if anchor is some(known) { :exact(known) } else { :disc_start })
+// Goes over the second from each footing that may help. All of them share the same reads.
+fn SecondPass.reread(edit self, edit reads: Reads) {
+  var stuck: Int = @done
+  if @carry_position(edit reads) { stuck = @verify(edit reads) }
+
+  // Verified sound within the second can give the position back.
+  while @next_anchor(reads, none, stuck) is some(anchor) {
+    @recovery.resume(:exact(anchor))
+    stuck = @verify(edit reads)
+  }
+}
+
+// Readies the recovery to go into this second from an exact position, if any is within reach.
+fn SecondPass.carry_position(edit self, edit reads: Reads) -> Bool {
+  nearest = Search { record: @window.best, doubt: none }.last_in(@earliest_anchor(), @done)
+  if @recovery.can_carry_on(@done, nearest?.position else 0) { return true }
+
+  if nearest is some(anchor) and @readable_anchor(edit reads, none, anchor) is some(readable) {
+    @recovery.resume(:exact(readable))
+  } else if @earliest_anchor() <= 0 {
+    @recovery.resume(:disc_start)
+  } else {
+    @recovery.resume(:exact(nearest else return false))  // A slower read may yet hold it.
   }
 
+  true
+}
+
+// Returns the last anchor up to `nearest` that can be read now. That takes a read, and if it holds
+// none, another that reaches as far back as any may.
+fn SecondPass.readable_anchor(
+  edit self,
+  edit reads: Reads,
+  doubt: Doubt?,
+  nearest: Anchor,
+) -> Anchor? {
+  for from in [nearest.position, @earliest_anchor()] {
+    _ = @recovery.read_again(edit reads, from)
+    search = Search { record: @window.best, doubt, readings: reads.readings, holders: 1 }
+    if search.last_in(@earliest_anchor(), nearest.position) is some(anchor) { return anchor }
+  }
+
+  none
+}
+
+// Returns the first anchor from the position `from` on that has something after it to improve.
+fn SecondPass.next_anchor(self, reads: Reads, doubt: Doubt?, from: Int) -> Anchor? {
+  last =
+    try @window.best.last_where(@done, reads.end, other => other is not none and other != doubt)
+  holders = min(reads.readings.size, 2)
+  Search { record: @window.best, doubt, readings: reads.readings, holders }.first_in(from, last)
+}
+
+// Goes on from an exact position. Returns where the reads last agreed.
+fn SecondPass.verify(edit self, edit reads: Reads) -> Int {
   found = @recovery.reread(edit reads)
 
-  // What was found of the next second counts only if that's to be reread too.
-  ahead = @window.earlier.end()
-  @window.check(
-    found,
-    @done,
-    if @window.earlier.has_doubts(reads.end, ahead) { ahead } else { reads.end },
-  )
+  // What was found of the next second is checked only if that's to be reread too.
+  is_next_doubtful = @window.earlier.has_doubts(reads.end, @window.earlier.end())
+  @window.check(found, @done, if is_next_doubtful { found.end() } else { reads.end })
   @window.verify(found, @done)
+  found.agreed_end()
 }
 
 // Reads reach back as far as a first pass's do. That's a second less where the sound ahead is known

@@ -171,8 +171,7 @@ test "while it can't, the shifted sound is kept, and isn't reread" {
 test "a verified sample that differs is refused only in a second that's reread" {
   recording = speech(4 * second)
   var before = recovery_of(recording, [span(60_000, 60_100), span(100_000, 100_100)])
-  position =
-    each(0, second - 1, second + 32, 2 * second - 1, 2 * second, 3 * second - 1, 3 * second)
+  position = each(0, second - 1, second, 2 * second - 1, 2 * second, 3 * second - 1, 3 * second)
   before.sound[position] ^= 1
   if second <= position < 3 * second {
     expect improved(recording, before) fails Mismatch { position }
@@ -186,11 +185,18 @@ test "another disc is refused, even if it has the same silence or tone" {
   spans = each<List<Span>>(
     [],
     [span(500, 600)],
-    [span(3 * second, 3 * second + 100)],
-    [span(second, 2 * second + 100, :unanchored), span(2 * second + 100, 4 * second, :shifted)],
+    [span(6 * second, 6 * second + 100)],
+    [span(second, 2 * second + 100, :unanchored), span(2 * second + 100, 7 * second, :shifted)],
   )
-  before = recovery_of(shared + speech(2 * second), spans)
-  expect improved(shared + speech(2 * second, 2), before, retries: 2) fails Unrecognized {}
+  (recording, other) = (shared + speech(5 * second), shared + speech(5 * second, 2))
+  expect improved(other, recovery_of(recording, spans), retries: 2) fails Unrecognized {}
+
+  // Where the disc's start is within reach, the reads line up by that, and contradict it.
+  expect improved(
+    other,
+    recovery_of(recording, [span(3 * second, 3 * second + 100)]),
+    retries: 2,
+  ) fails Mismatch { position: 3 * second + 100 }
 }
 
 test "so is one that has the same sound in another place" {
@@ -233,4 +239,36 @@ test "shifted sound is enough to recognize a disc, and so is a short stretch amo
     speech(9000),
     improved(speech(9000), recovery_of(speech(9000), [span(0, 4001), span(4033, 9000)])),
   )
+}
+
+test "new damage in the verified sound before a span doesn't keep it from being verified" {
+  recording = speech(8 * second)
+  start = 6 * second
+  before = recovery_of(recording, [span(start + 9000, start + 9500)])
+  hole = Stretch { first: each(0, 3 * second, start - 2000, start), last: start + each(0, 5000) }
+  expect_perfect(recording, improved(recording, before, drive_faults([hole]), each(1, 16)))
+}
+
+test "damage that now reaches into a span is crossed from the sound before it" {
+  recording = speech(8 * second)
+  start = each(second, 6 * second)
+  before = recovery_of(recording, [span(start + 100, start + 9000)])
+  hole = Stretch { first: max(start - each(700, 3 * second), 0), last: start + 999 }
+  outcome = improved(recording, before, drive_faults([hole]), 3)
+  [left] = outcome.spans else panic("there should be one span: {outcome.spans}")
+  expect left.start == start + 100 and left.end <= start + 1040
+  expect outcome.sound[left.end..] == recording[left.end..]
+}
+
+test "verified sound gives the position back after it's lost" {
+  recording = speech(8 * second)
+  lost = span(5000, 7 * second + 100)
+  before = recovery_of(recording, [
+    lost,
+    span(7 * second + 9000, 8 * second, each(:unconfirmed, :shifted)),
+  ])
+  holes = [Stretch { first: lost.start, last: lost.end - 1 }]
+  outcome = improved(recording, before, drive_faults(holes), 1)
+  expect outcome.spans == [lost]
+  expect outcome.sound[lost.end..] == recording[lost.end..]
 }
