@@ -10,6 +10,9 @@ pub type Record {
 }
   claim @doubts.size == @sound.size
 
+// The samples in `start..end`. Either reads agreed on all of them, or on none.
+pub data Run { start: Int, end: Int, is_agreed: Bool }
+
 // Whether reads agreed on the sound, wherever it belongs.
 pub fn is_agreed(doubt: Doubt?) -> Bool { doubt is none or doubt == :shifted }
 
@@ -47,6 +50,17 @@ pub fn Record.has_doubts(self, from: Int, end: Int) -> Bool {
 
 pub fn Record.last_where(self, from: Int, end: Int, is_wanted: fn(Doubt?) -> Bool) -> Int? {
   from + try @doubts_between(from, end).find_last_where(is_wanted)
+}
+
+// Cuts `from..end` wherever agreed sound begins or ends.
+pub fn Record.runs(self, from: Int, end: Int) -> List<Run> {
+  var runs = List<Run>(), start = from
+  for doubts in @doubts_between(from, end).chunks_by(doubt => is_agreed(doubt)) {
+    runs.push(Run { start, end: start + doubts.size, is_agreed: is_agreed(doubts[0]) })
+    start += doubts.size
+  }
+
+  runs
 }
 
 // Where the last of the sound that reads agreed on ends, or the record's start if there's none.

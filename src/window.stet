@@ -2,7 +2,8 @@
 // been improved. Only this module can change them, and never for the worse.
 import ./drive { Sample }
 import ./ledger { Doubt }
-import ./record { Record }
+import ./record { Record, is_agreed }
+import ./seam
 
 pub type Window { pub readonly earlier: Record, pub readonly best: Record }
   claim @best.start == @earlier.start and @best.sound.size == @earlier.sound.size
@@ -60,6 +61,19 @@ pub fn Window.verify(edit self, found: Record, from: Int) {
   for position in max(from, found.start)..found.end() {
     if found.doubt_at(position) is none and @best.doubt_at(position) is not none {
       @best.set(position, found.sample_at(position), none)
+    }
+  }
+}
+
+// Fills the gaps in `from..end` with what `found` has as `shifted`, apart from any seams.
+pub fn Window.shift(edit self, found: Record, from: Int, end: Int) {
+  claim @earlier == old @earlier
+
+  for filling in seam.fillings(@best, found) {
+    for position in max(from, filling.start)..min(end, filling.end) {
+      if found.doubt_at(position) == :shifted and not is_agreed(@best.doubt_at(position)) {
+        @best.set(position, found.sample_at(position), :shifted)
+      }
     }
   }
 }

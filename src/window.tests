@@ -27,3 +27,11 @@ test "a mismatch is the first sample that both have verified differently" {
   expect window.check(found, 1, 6) fails Mismatch { position: 4 }
   window.check(found, 1, 4)
 }
+
+test "shifted sound fills only gaps, and only within the bounds" {
+  var window = window_of([0, 1, 0, 0, 0, 5], [unconfirmed(2, 5)])
+  window.shift(Record(0, [0, 1, 2, 3, 4, 5], [Span { start: 0, end: 6, doubt: :shifted }]), 0, 4)
+  expect window.best.sound == [0, 1, 2, 3, 0, 5]
+  expect window.best.doubts == [none, none, :shifted, :shifted, :unconfirmed, none]
+  expect window.newly_verified(0, 6) == 0
+}
