@@ -388,3 +388,23 @@ test "two second passes into one folder take turns" with scenarios {
     () => check_concurrent(command, "{command} --hole 3050-3059"),
   )
 }
+
+test "a hole in shifted sound is mended in line with it" with scenarios {
+  contents = "a".repeat(4 * 308_700).bytes + drive.to_bytes(counting(10_000))
+  with_disc(contents, () => {
+    first = run_command("disc earlier --hole 313700-313799")
+    expect first.exit_code == 1
+      and first.stdout.lines() == [
+        "drive memory: 256 sectors",
+        "reads: 40, in 0:29.287 of the drive's time",
+        "verified: 220500 of 318700 samples",
+        "doubtful: 98200, in 4 spans",
+      ]
+
+    expect run_command("disc out --improve earlier --seed 1").exit_code == 1
+    expect read_file("out/doubts.txt")
+      == "220500-308727 unanchored 0:05.000\n308728-318699 shifted 0:07.000\n"
+    sound = read_file_bytes("out/sound.raw") else panic("no sound was saved")
+    expect sound[4 * 308_728..] == contents[4 * 308_708..4 * 318_680]
+  })
+}

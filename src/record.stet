@@ -48,6 +48,10 @@ pub fn Record.has_doubts(self, from: Int, end: Int) -> Bool {
   @doubts_between(from, end).any(doubt => doubt is not none)
 }
 
+pub fn Record.first_where(self, from: Int, end: Int, is_wanted: fn(Doubt?) -> Bool) -> Int? {
+  from + try @doubts_between(from, end).find_where(is_wanted)
+}
+
 pub fn Record.last_where(self, from: Int, end: Int, is_wanted: fn(Doubt?) -> Bool) -> Int? {
   from + try @doubts_between(from, end).find_last_where(is_wanted)
 }
@@ -66,6 +70,19 @@ pub fn Record.runs(self, from: Int, end: Int) -> List<Run> {
 // Where the last of the sound that reads agreed on ends, or the record's start if there's none.
 pub fn Record.agreed_end(self) -> Int {
   (@last_where(@start, @end(), doubt => is_agreed(doubt)) else return @start) + 1
+}
+
+// Returns the first position at which the two have different agreed sound, or else `agreed_end`.
+pub fn Record.parting_from(self, other: Record) -> Int {
+  for position in @start..@end() {
+    if is_agreed(@doubt_at(position))
+        and is_agreed(other.doubt_at(position))
+        and @sample_at(position) != other.sample_at(position) {
+      return position
+    }
+  }
+
+  @agreed_end()
 }
 
 // Returns false, too, if the record doesn't reach that far.

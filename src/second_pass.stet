@@ -1,14 +1,19 @@
 // Works through an earlier recovery a second at a time, and rereads just those that have doubts.
-import ./anchor { Anchor, clear_radius }
+import ./anchor { Anchor, anchor_samples, clear_radius }
 import ./earlier { Earlier }
 import ./landmark { Search }
 import ./ledger { Doubt, Span }
 import ./recognition { Recognition }
+import ./record { is_agreed }
 import ./recovery { Footing, Progress, Reads, Recovery, Retries, max_bridge, region_samples }
 import ./window { Window }
 
 // The window goes back as far as an anchor can lie, and takes in the sound around that.
 const history = max_bridge + region_samples + clear_radius
+
+// With no anchor, reading begins this far before a gap. That takes in any `shifted` sound that's
+// too short to have one, and keeps the search for one from using up the gap's first samples.
+const lost_lead = 2 * clear_radius + anchor_samples
 
 pub type SecondPass {
   earlier: Earlier,
@@ -60,7 +65,9 @@ fn SecondPass.take_progress(edit self, end: Size) -> Progress {
 // Goes over the second from each footing that may help. All of them share the same reads.
 fn SecondPass.reread(edit self, edit reads: Reads) {
   var stuck: Int = @done
-  if @carry_position(edit reads) { stuck = @verify(edit reads) }
+  is_carried = @carry_position(edit reads)
+  if is_carried { stuck = @verify(edit reads) }
+  if @shifted_footing(edit reads, is_carried) is some(footing) { @shift(edit reads, footing) }
 
   // Verified sound within the second can give the position back.
   while @next_anchor(reads, none, stuck) is some(anchor) {
@@ -119,6 +126,32 @@ fn SecondPass.verify(edit self, edit reads: Reads) -> Int {
   @window.check(found, @done, if is_next_doubtful { found.end() } else { reads.end })
   @window.verify(found, @done)
   found.agreed_end()
+}
+
+// Returns what to line reads up by for the second's gaps, if there are any that could be `shifted`.
+fn SecondPass.shifted_footing(edit self, edit reads: Reads, is_carried: Bool) -> Footing? {
+  gap = try @window.best.first_where(@done, reads.end, doubt => not is_agreed(doubt))
+  search = Search { record: @window.best, doubt: :shifted }
+  if search.last_in(@earliest_anchor(), gap) is some(nearest) {
+    return :shifted(@readable_anchor(edit reads, :shifted, nearest) else nearest)
+  }
+
+  if is_carried { :shifted(try @next_anchor(reads, :shifted, gap)) } else { :lost(gap - lost_lead) }
+}
+
+// Fills gaps with `shifted` sound. Each stretch of that may be off by a different amount, so
+// wherever the reads part from it, they're lined up again by the next.
+fn SecondPass.shift(edit self, edit reads: Reads, footing: Footing) {
+  @recovery.resume(footing)
+  var is_lined_up = footing is :shifted(_)
+  loop {
+    found = @recovery.reread(edit reads)
+    parting = if is_lined_up { found.parting_from(@window.best) } else { found.start }
+    next = @next_anchor(reads, :shifted, parting)
+    @window.shift(found, @done, next?.position else found.end())
+    @recovery.resume(:shifted(next else return))
+    is_lined_up = true
+  }
 }
 
 // Reads reach back as far as a first pass's do. That's a second less where the sound ahead is known

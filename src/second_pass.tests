@@ -272,3 +272,79 @@ test "verified sound gives the position back after it's lost" {
   expect outcome.spans == [lost]
   expect outcome.sound[lost.end..] == recording[lost.end..]
 }
+
+// The position is lost in its opening silence, and there are three seconds of speech from `onset`.
+const onset = 7 * second
+
+fn after_silence() -> List<Sample> { silence(onset) + speech(3 * second) }
+
+// What a first pass lists for that recording, with these gaps in its shifted sound.
+fn lost_spans(gaps: [Span]) -> List<Span> {
+  var spans: List<Span> = [span(5 * second, onset + 50, :unanchored)], from = onset + 50
+  for gap in gaps {
+    if from < gap.start { spans.push(span(from, gap.start, :shifted)) }
+    spans.push(gap)
+    from = gap.end
+  }
+
+  spans + [span(from, onset + 3 * second, :shifted)]
+}
+
+fn is_late_by(outcome: Outcome, late: Int, start: Size, end: Size) -> Bool {
+  outcome.sound[start..end] == (after_silence() + silence(588))[start - late..end - late]
+}
+
+test "a gap in shifted sound is filled in line with it, and no other shifted second is reread" {
+  (start, end, reread) = each<(Size, Size, List<Int>)>(
+    (onset + 5000, onset + 5100, []),
+    (8 * second, 8 * second + 1, [8]),
+    (8 * second + 5000, 9 * second, [8]),
+    (8 * second - 5000, 9 * second + 5000, [8, 9]),
+  )
+  before = recovery_of(after_silence(), lost_spans([span(start, end)]))
+  outcome = improved(after_silence(), before, drive_faults(seed: u64(each(0..3))))
+  expect outcome.spans == lost_spans([])
+  expect is_late_by(outcome, 20, onset + 50, 10 * second)
+  expect [8, 9, 10].filter(at => outcome.reads[at].size > 0) == reread
+}
+
+test "where the shifted sound on either side doesn't join, a seam keeps its reason" {
+  gap = span(8 * second + 5000, 8 * second + 6000, each(:unconfirmed, :unanchored))
+  (late, seam) = each((-30, 32), (70, 32 + 50))
+  var before =
+    recovery_of(after_silence(), lost_spans([gap, span(9 * second - 5000, 9 * second - 4000)]))
+  before.sound[gap.end..].copy_from(
+    recovery_of(after_silence(), before.spans, late).sound[gap.end..]
+  )
+  outcome = improved(after_silence(), before)
+  expect outcome.spans == lost_spans([span(gap.end - seam, gap.end, gap.doubt)])
+  expect is_late_by(outcome, 20, onset + 50, gap.end - seam)
+  expect is_late_by(outcome, late, gap.end, 10 * second)
+}
+
+test "damage before shifted sound becomes shifted, though nothing lines it up" {
+  gap = span(onset + 50, 9 * second + 100)
+  before = recovery_of(after_silence(), lost_spans([gap]))
+  outcome = improved(after_silence(), before, Faults {})
+  expect outcome.spans[1..] == [
+    span(onset + 16, gap.end - 52, :shifted),
+    span(gap.end - 52, gap.end),
+    span(gap.end, 10 * second, :shifted),
+  ]
+  expect is_late_by(outcome, 0, onset + 16, gap.end - 52)
+}
+
+test "a gap in shifted sound is retried, too, while the position is within reach but can't cross" {
+  recording = speech(3 * second)
+  spans = [
+    span(5000, 9000),
+    span(9000, 20_000, :shifted),
+    span(20_000, 20_100),
+    span(20_100, 3 * second, :shifted),
+  ]
+  mistakes = [0, 1, 2].map(attempt => Mistake { attempt, at: 6000, dropped: 10 * attempt })
+  holes = [Stretch { first: 5000, last: 8999 }]
+  outcome = improved(recording, recovery_of(recording, spans), Faults { holes }, 1, mistakes)
+  expect outcome.record().is_all(:shifted, 9000, second)
+  expect outcome.sound[9000..second] == recording[8980..second - 20]
+}

@@ -28,8 +28,8 @@ pub fn clicks(length: Size, seed: u64) -> List<Sample> {
 }
 
 // The text "000000010002…5999", in which each number is one sample.
-pub fn counting() -> List<Sample> {
-  List.filled_by(6000, at => at.zero_pad(4).bytes.le32(0) else panic("it has four digits"))
+pub fn counting(length: Size = 6000) -> List<Sample> {
+  List.filled_by(length, at => at.zero_pad(4).bytes.le32(0) else panic("it has four digits"))
 }
 
 // Lengths of every order of size, from one sample to several seconds.
