@@ -1,5 +1,6 @@
 // Finds the sound in a recovery that a second pass can line its reads up by.
-import ./anchor { Anchor, anchor_samples, clear_radius }
+import ./anchor { Anchor, anchor_samples, clear_radius, find_near, search_radius }
+import ./drive { Sample }
 import ./fresh { Reading }
 import ./ledger { Doubt }
 import ./record { Record }
@@ -26,14 +27,34 @@ pub fn Search.last_in(self, earliest: Int, latest: Int) -> Anchor? {
   none
 }
 
-// A guess could hide a repeat, so the sound around the piece has to be as good as the piece itself.
+// A guess could hide a repeat. So the sound around the piece has to be as good as the piece itself,
+// or else two reads have to agree on it.
 fn Search.anchor_at(self, position: Int) -> Anchor? {
-  if not @record.is_all(@doubt, position - clear_radius, position + anchor_samples + clear_radius) {
-    return none
+  if not @record.is_all(@doubt, position, position + anchor_samples) { return none }
+  (from, end) = (position - clear_radius, position + anchor_samples + clear_radius)
+  around = if @record.is_all(@doubt, from, end) {
+    @record.between(from, end)
+  } else {
+    try @agreed_surroundings(position)
   }
 
-  anchor = try Anchor.at(@record.sound, @record.start, position)
+  anchor = try Anchor.at(around, from, position)
   lined_up =
     @readings.count(reading => anchor.align(reading.samples, reading.asked_start) is not none)
   if lined_up >= @holders { anchor } else { none }
+}
+
+fn Search.agreed_surroundings(self, position: Int) -> [Sample]? {
+  piece = @record.between(position, position + anchor_samples)
+  var seen = List<(Size, [Sample])>()
+  for reading in @readings {
+    expected = position - reading.asked_start
+    :once(at) = find_near(piece, reading.samples, expected, search_radius) else continue
+    around =
+      reading.samples.slice(at - clear_radius, at + anchor_samples + clear_radius) else continue
+    if seen.any(((serial, other)) => serial != reading.serial and other == around) { return around }
+    seen.push((reading.serial, around))
+  }
+
+  none
 }

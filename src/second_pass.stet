@@ -146,9 +146,9 @@ fn SecondPass.shift(edit self, edit reads: Reads, footing: Footing) {
   var is_lined_up = footing is :shifted(_)
   loop {
     found = @recovery.reread(edit reads)
-    parting = if is_lined_up { found.parting_from(@window.best) } else { found.start }
-    next = @next_anchor(reads, :shifted, parting)
-    @window.shift(found, @done, next?.position else found.end())
+    parting = found.parting_from(@window.best)
+    next = @next_anchor(reads, :shifted, if is_lined_up { parting } else { found.start })
+    @window.shift(found, @done, next?.position else max(parting, reads.end))
     @recovery.resume(:shifted(next else return))
     is_lined_up = true
   }

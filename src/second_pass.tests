@@ -348,3 +348,13 @@ test "a gap in shifted sound is retried, too, while the position is within reach
   expect outcome.record().is_all(:shifted, 9000, second)
   expect outcome.sound[9000..second] == recording[8980..second - 20]
 }
+
+test "even a short stretch of shifted sound lines up the gap after it" {
+  gap_start = each(8 * second - 500, 8 * second, 8 * second + 9000)
+  spans =
+    lost_spans([span(onset + 50, gap_start - each(100, 1500)), span(gap_start, gap_start + 3000)])
+  before = recovery_of(after_silence(), spans)
+  outcome = improved(after_silence(), before, drive_faults(seed: u64(each(0..3))))
+  expect outcome.record().is_all(:shifted, spans[2].start, 10 * second)
+  expect is_late_by(outcome, 20, spans[2].start, 10 * second)
+}
