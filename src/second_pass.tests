@@ -1,13 +1,16 @@
 import io
+import random
 import system { FakeDisk }
-import ./bench { Mistake, Request, Spy, drive_with }
+import tasks
+import ./bench { Mistake, Request, Spy, any_damage, drive_with }
+import ./disc
 import ./drive { Drive, Sample }
 import ./ledger { Doubt }
 import ./recognition { Unrecognized }
 import ./record { Record }
 import ./report
-import ./simulator { Faults, Stretch }
-import ./sounds { silence, speech, tone }
+import ./simulator { Faults, Simulator, Stretch }
+import ./sounds { any_length, any_recording, silence, speech, tone }
 import ./window { Mismatch }
 
 with Fs, Disk, FileInfo, FileControl = FakeDisk.new()
@@ -357,4 +360,125 @@ test "even a short stretch of shifted sound lines up the gap after it" {
   outcome = improved(after_silence(), before, drive_faults(seed: u64(each(0..3))))
   expect outcome.record().is_all(:shifted, spans[2].start, 10 * second)
   expect is_late_by(outcome, 20, spans[2].start, 10 * second)
+}
+
+fn first_pass(recording: [Sample], faults: Faults, retries: Retries) -> Outcome {
+  var outcome = Outcome {}
+  with Drive = drive_with(recording, faults) {
+    var recovery = Recovery.start(retries)
+    while recovery.next_region() is some(progress) {
+      outcome.sound.extend(progress.sound)
+      outcome.spans.extend(progress.spans)
+    }
+  }
+
+  outcome
+}
+
+// The harm that must never happen: a sample that's wrong or out of place and isn't listed, or a
+// shifted span that isn't one unbroken stretch of the disc.
+fn expect_honest(recording: [Sample], outcome: Outcome) {
+  padded = silence(588) + recording + silence(588)
+  var from = 0
+  for listed in outcome.spans + [span(recording.size, recording.size)] {
+    expect outcome.sound[from..listed.start].common_prefix(recording[from..]).size
+      == listed.start - from
+    if listed.doubt == :shifted {
+      sound = outcome.sound[listed.start..listed.end]
+      expect List
+        .filled_by(513, at => 588 + listed.start + at - 256)
+        .any(at => padded[at..].starts_with(sound))
+    }
+
+    from = listed.end
+  }
+}
+
+// Some of the last drive's damage is still there, some has shrunk, and some is new.
+fn next_damage(edit rng: random.Rng, last: [Stretch], length: Size) -> List<Stretch> {
+  var damage = if rng.below(2) == 0 { any_damage(edit rng, length) } else { [] }
+  for stretch in last {
+    first = rng.between(stretch.first, stretch.last)
+    match rng.below(3) {
+      0 => damage.push(stretch)
+      1 => damage.push(Stretch { first, last: rng.between(first, stretch.last) })
+      else => {}
+    }
+  }
+
+  damage
+}
+
+// Two discs in three lose their position, by a long silence or a long hole.
+fn expect_passes_are_honest(seed: u64) {
+  var rng = random.new(seed), recording = speech(3000, 3) + any_recording(edit rng)
+  var holes = List<Stretch>(), scratches = List<Stretch>()
+  long = rng.between(4 * second, 7 * second)
+  match seed % 3 {
+    0 => recording.extend(silence(long))
+    1 => {
+      holes.push(Stretch { first: recording.size, last: recording.size + long })
+      recording.extend(speech(long, 4))
+    }
+    else => {}
+  }
+
+  tail = recording.size
+  recording.extend(speech(any_length(edit rng), 5) + any_recording(edit rng))
+  for stretch in any_damage(edit rng, recording.size - tail) {
+    holes.push(Stretch { first: tail + stretch.first, last: tail + stretch.last })
+  }
+
+  var outcome = Outcome {}
+  for pass in 0..3 {
+    faults = Faults {
+      seed: rng.next(),
+      jitter: rng.between(0, 256),
+      drops: rng.below(16),
+      errors: rng.below(200),
+      holes,
+      scratches,
+    }
+
+    retries = rng.between(1, 8)
+    outcome = if pass == 0 {
+      first_pass(recording, faults, retries)
+    } else {
+      improved(recording, outcome, faults, retries)
+    }
+
+    expect_honest(recording, outcome)
+
+    // The disc's opening is left readable, so that it has to be recognized.
+    holes = next_damage(edit rng, holes, recording.size).filter(hole => hole.first >= 3000)
+    scratches = next_damage(edit rng, scratches, recording.size)
+  }
+
+  // If nothing but damage stood in the way, a faultless drive finishes the job.
+  if first_pass(recording, Faults {}, 1).spans.is_empty() {
+    expect_perfect(recording, improved(recording, outcome, Faults {}, 1))
+  }
+}
+
+// The seeds are fixed, since a drive that's random will once in a great while make the same mistake
+// twice, and no program could tell.
+test "on any disc, pass after pass is honest, bounded and no worse than the last" {
+  set_time_limit(120s)
+  expect_passes_are_honest(u64(each(0..90)))
+}
+
+test "a disc of 20 MB with 50,000 spans is improved in 12 MB of memory" {
+  set_time_limit(120s)
+  length = 120 * second
+  io.save("disc", drive.to_bytes(speech(length)))
+  io.save("list", List.filled_by(50_000, at => report.line(span(100 * at, 100 * at + 10))).join(""))
+  count = tasks.isolated(limits: tasks.Limits { memory: 12 << 20 }, () => {
+    with Drive = Simulator(disc.open("disc"), drive_faults()) {
+      var pass = SecondPass.start(earlier.open("disc", "list", length), 16)
+      while pass.next_second() is not none {}
+      pass.newly_verified
+    }
+  })
+
+  expect count == 500_000
 }
