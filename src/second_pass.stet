@@ -79,7 +79,10 @@ fn SecondPass.reread(edit self, edit reads: Reads) {
 // Readies the recovery to go into this second from an exact position, if any is within reach.
 fn SecondPass.carry_position(edit self, edit reads: Reads) -> Bool {
   nearest = Search { record: @window.best, doubt: none }.last_in(@earliest_anchor(), @done)
-  if @recovery.can_carry_on(@done, nearest?.position else 0) { return true }
+
+  // Starting afresh would mean crossing any damage since the anchor again, so it's only worth it
+  // for a later piece. Two searches of the same sound can end up to a piece apart.
+  if @recovery.can_carry_on(@done, (nearest?.position else 0) - anchor_samples) { return true }
 
   if nearest is some(anchor) and @readable_anchor(edit reads, none, anchor) is some(readable) {
     @recovery.resume(:exact(readable))

@@ -482,3 +482,10 @@ test "a disc of 20 MB with 50,000 spans is improved in 12 MB of memory" {
 
   expect count == 500_000
 }
+
+test "with damage in a long silence, a second pass verifies all that a first one would" {
+  recording = speech(each(5000, 5010, 5020)) + silence(3 * second - 4000) + speech(second, 2)
+  faults = drive_faults([Stretch { first: 20_000, last: 20_099 }])
+  before = recovery_of(recording, [span(10_000, recording.size)])
+  expect improved(recording, before, faults, 1).spans == first_pass(recording, faults, 1).spans
+}
