@@ -1,5 +1,5 @@
 // Finds the sound in a recovery that a second pass can line its reads up by.
-import ./anchor { Anchor, anchor_samples, clear_radius, find_near, search_radius }
+import ./anchor { Anchor, anchor_samples, clear_radius, find_near, occurs_at, search_radius }
 import ./drive { Sample }
 import ./fresh { Reading }
 import ./ledger { Doubt }
@@ -10,7 +10,17 @@ import ./record { Record }
 // it.
 pub data Search { record: read Record, doubt: Doubt?, readings: [Reading] = [], holders: Size = 0 }
 
+// The anchor is the record's own sound, in its place, and has no other doubt than the one asked
+// for.
+spec fn Search.allows(self, anchor: Anchor) -> Bool {
+  at = anchor.position - @record.start
+  occurs_at(anchor.piece, @record.sound, at)
+    and every other in at..at + anchor_samples { @record.doubts[other] == @doubt }
+}
+
 pub fn Search.first_in(self, from: Int, end: Int) -> Anchor? {
+  claim if result is some(anchor) { from <= anchor.position < end and @allows(anchor) }
+
   for position in from..end by anchor_samples {
     if @anchor_at(position) is some(anchor) { return anchor }
   }
@@ -20,6 +30,8 @@ pub fn Search.first_in(self, from: Int, end: Int) -> Anchor? {
 
 // Returns the last anchor from `earliest` to `latest`.
 pub fn Search.last_in(self, earliest: Int, latest: Int) -> Anchor? {
+  claim if result is some(anchor) { earliest <= anchor.position <= latest and @allows(anchor) }
+
   for distance in 0..=latest - earliest by anchor_samples {
     if @anchor_at(latest - distance) is some(anchor) { return anchor }
   }
@@ -30,6 +42,8 @@ pub fn Search.last_in(self, earliest: Int, latest: Int) -> Anchor? {
 // A guess could hide a repeat. So the sound around the piece has to be as good as the piece itself,
 // or else two reads have to agree on it.
 fn Search.anchor_at(self, position: Int) -> Anchor? {
+  claim if result is some(anchor) { anchor.position == position and @allows(anchor) }
+
   if not @record.is_all(@doubt, position, position + anchor_samples) { return none }
   (from, end) = (position - clear_radius, position + anchor_samples + clear_radius)
   around = if @record.is_all(@doubt, from, end) {
@@ -45,6 +59,10 @@ fn Search.anchor_at(self, position: Int) -> Anchor? {
 }
 
 fn Search.agreed_surroundings(self, position: Int) -> [Sample]? {
+  claim if result is some(around) {
+    occurs_at(@record.between(position, position + anchor_samples), around, clear_radius)
+  }
+
   piece = @record.between(position, position + anchor_samples)
   var seen = List<(Size, [Sample])>()
   for reading in @readings {

@@ -105,7 +105,7 @@ pub fn Ledger.starting_at(position: Size, known: [Sample], is_adrift: Bool) -> L
   }
 }
 
-spec fn lists(spans: [Span], position: Int, doubt: Doubt) -> Bool {
+pub spec fn lists(spans: [Span], position: Int, doubt: Doubt) -> Bool {
   any span in spans { span.start <= position < span.end and span.doubt == doubt }
 }
 

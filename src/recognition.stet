@@ -1,5 +1,6 @@
 // Decides whether the disc is the one that the earlier recovery was made from.
-import ./fresh { Reading }
+import ./drive { Drive }
+import ./fresh { Reader, Reading }
 import ./record { Record }
 import ./recovery { Reads, Recovery }
 
@@ -41,13 +42,28 @@ pub fn Recognition.offer(edit self, earlier: Record, start: Size, end: Size, len
 // Fails unless some read has held the earlier sound, or one of the spare seconds does now.
 pub fn Recognition.insist(edit self, edit recovery: Recovery) {
   claim if succeeds { @is_recognized }
+  claim if old @is_recognized { Reader.read.calls.size == 0 }
+  claim Reader.read.calls.size <= 3 * (old recovery.retries + 2)
+  claim is_on_disc.calls.size <= 3
+  claim never uses Drive except [is_on_disc]
 
-  for spare in replace(edit @spares, []) {
-    var reads = Reads(spare.end())
-    while not @is_recognized and recovery.read_again(edit reads, spare.start) {
-      @look_in(reads.readings.last_items(1), spare)
-    }
+  for at, spare in @spares {
+    invariant Reader.read.calls.size <= at * (recovery.retries + 2)
+
+    @is_recognized = @is_recognized or is_on_disc(spare, edit recovery)
   }
 
   if not @is_recognized { fail Unrecognized {} }
+}
+
+fn is_on_disc(spare: Record, edit recovery: Recovery) -> Bool {
+  claim Reader.read.calls.size <= old recovery.retries + 2
+    and recovery.retries == old recovery.retries
+
+  var reads = Reads(spare.end())
+  while recovery.read_again(edit reads, spare.start) {
+    if reads.readings.last() is some(reading) and is_from(reading, spare) { return true }
+  }
+
+  false
 }

@@ -1,7 +1,7 @@
 // A stretch of a recovery, in which any sample's value and doubt can be looked up by its position.
 import ./anchor { anchor_samples, find_near, search_radius }
 import ./drive { Sample }
-import ./ledger { Doubt, Span }
+import ./ledger { Doubt, Span, lists }
 
 pub type Record {
   pub readonly start: Size,
@@ -18,6 +18,11 @@ pub fn is_agreed(doubt: Doubt?) -> Bool { doubt is none or doubt == :shifted }
 
 // The sound begins at `start`, and is verified apart from the spans, which may reach outside it.
 pub fn Record.new(start: Size, take sound: List<Sample>, spans: [Span] = []) -> Record {
+  claim result.start == start and result.sound == old sound
+  claim every at in 0..result.sound.size {
+    (result.doubts[at] is none) == not any span in spans { span.start <= start + at < span.end }
+  }
+
   var doubts = List.filled<Doubt?>(sound.size, none)
   for span in spans {
     for at in max(span.start - start, 0)..min(span.end - start, sound.size) {
@@ -33,6 +38,10 @@ pub fn Record.end(self) -> Int { @start + @sound.size }
 pub fn Record.sample_at(self, position: Int) -> Sample { @sound[position - @start] }
 
 pub fn Record.doubt_at(self, position: Int) -> Doubt? { @doubts[position - @start] }
+
+pub spec fn Record.verifies(self, position: Int) -> Bool {
+  @start <= position < @start + @doubts.size and @doubts[position - @start] is none
+}
 
 pub fn Record.between(self, from: Int, end: Int) -> [Sample] { @sound[from - @start..end - @start] }
 
@@ -125,10 +134,25 @@ pub fn Record.offset_in(self, sound: [Sample], start: Int, from: Int, end: Int) 
 
 // Adds the doubts in `from..end` to a list that has those before.
 pub fn Record.list_doubts(self, edit spans: List<Span>, from: Size, end: Size) {
+  proved require every span in spans { span.start < span.end }
+  claim every span in spans { span.start < span.end }
+  claim @is_added_to(spans, old spans, from, end)
+
   for position in from..end {
+    invariant @is_added_to(spans, old spans, from, position)
+
     if @doubt_at(position) is some(doubt) {
       ledger.list_span(edit spans, position, position + 1, doubt)
     }
+  }
+}
+
+// The spans list all that `before` does, and the doubts in `from..end`, and nothing else.
+pub spec fn Record.is_added_to(self, spans: [Span], before: [Span], from: Int, end: Int) -> Bool {
+  every position: Int, doubt: Doubt {
+    lists(spans, position, doubt)
+      == (lists(before, position, doubt)
+        or (from <= position < end and @doubts.get(position - @start) == some(some(doubt))))
   }
 }
 

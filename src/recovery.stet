@@ -37,7 +37,7 @@ pub type Retries = Int where 1 <= it <= 64
 
 pub type Recovery {
   pub readonly length: Size,
-  retries: Retries,
+  pub readonly retries: Retries,
   pub readonly reader: Reader,
   pub readonly ledger: Ledger,
   slowness: Size = 0,          // A position in `speeds`.
@@ -140,6 +140,7 @@ fn Recovery.recover_until(edit self, edit pool: Pool, edit attempts: Size, end: 
 
   claim Reader.read.calls.size <= max(old @retries + 2 - old attempts, 0)
   claim Reader.read.calls.size == attempts - old attempts
+  claim attempts <= max(old attempts, old @retries + 2)
 
   while attempts < @retries + 2 {
     invariant @is_working_on(pool, end) and @moves_on(old self) and @ledger.done < end

@@ -29,6 +29,15 @@ pub fn Recovery.can_carry_on(self, position: Int, earliest: Int) -> Bool {
 }
 
 pub fn Recovery.resume(edit self, footing: Footing) {
+  require match footing {
+    :exact(anchor) | :shifted(anchor) => 0 <= anchor.position <= @length - anchor_samples
+    :lost(from) => region_samples < from <= @length
+    :disc_start => true
+  }
+
+  claim @is_between_regions() and @length == old @length and @retries == old @retries
+  claim @ledger.is_adrift == (footing is :shifted(_) | :lost(_))
+
   @anchor = match footing {
     :exact(anchor) | :shifted(anchor) => anchor
     :disc_start | :lost(_) => none
@@ -44,6 +53,26 @@ pub fn Recovery.resume(edit self, footing: Footing) {
 // Returns what the reads give from where the recovery stands to the region's end, or a little past
 // it. More are made only if those that it has aren't enough.
 pub fn Recovery.reread(edit self, edit reads: Reads) -> Record {
+  proved require @is_between_regions()
+  require @ledger.done <= reads.end <= @length
+  require reads.readings.is_empty() or not @is_lost()
+  claim if succeeds { @is_between_regions() }
+  claim @length == old @length and @retries == old @retries and reads.end == old reads.end
+  claim Reader.read.calls.size == reads.attempts - old reads.attempts
+  claim reads.attempts <= max(old reads.attempts, @retries + 2)
+
+  // The ledger, which has two reads for all that it doesn't list, is what vouches for the result.
+  claim if succeeds {
+    result.start == old @ledger.done
+      and result.sound == @ledger.taken_sound[result.start..]
+      and every position in result.start..@ledger.done {
+        if result.verifies(position) { @ledger.grounds[position].doubt is none }
+      }
+  }
+
+  claim never uses Drive except [Reader.read]
+  claim never uses Ledger.confirm except [Recovery.confirm_next]
+
   start = @ledger.done
   var pool = Pool()
   for reading in replace(edit reads.readings, []) { pool.add(reading, @anchor) }
@@ -57,6 +86,13 @@ pub fn Recovery.reread(edit self, edit reads: Reads) -> Record {
 
 // Adds a read that begins just before `from`. Returns false if no more are allowed.
 pub fn Recovery.read_again(edit self, edit reads: Reads, from: Int) -> Bool {
+  claim identical(self, Recovery { ..old self, reader: @reader, slowness: @slowness })
+  claim if (old self).is_between_regions() { @is_between_regions() }
+  claim reads.end == old reads.end
+  claim before Reader.read(_, _, _, _) { old reads.attempts < old @retries + 2 }
+  claim Reader.read.calls.size == reads.attempts - old reads.attempts
+  claim reads.attempts <= max(old reads.attempts, @retries + 2)
+
   if reads.attempts >= @retries + 2 { return false }
   reads.attempts += 1
   if @read(from, lead_sectors, reads.end, is_retry: reads.attempts > 2) is some(reading) {

@@ -1,12 +1,14 @@
 // Works through an earlier recovery a second at a time, and rereads just those that have doubts.
 import ./anchor { Anchor, anchor_samples, clear_radius }
+import ./drive { Drive }
 import ./earlier { Earlier }
+import ./fresh { Reader }
 import ./landmark { Search }
 import ./ledger { Doubt, Span }
 import ./recognition { Recognition }
 import ./record { is_agreed }
 import ./recovery { Footing, Progress, Reads, Recovery, Retries, max_bridge, region_samples }
-import ./window { Window }
+import ./window { Window, is_no_worse }
 
 // The window goes back as far as an anchor can lie, and takes in the sound around that.
 const history = max_bridge + region_samples + clear_radius
@@ -24,14 +26,54 @@ pub type SecondPass {
   spans: List<Span> = [],       // Between seconds, this has only a span that may yet grow.
   pub readonly newly_verified: Size = 0,
 }
+  claim every span in @spans { span.start < span.end }
 
 pub fn SecondPass.start(take earlier: Earlier, retries: Retries) -> SecondPass {
+  claim if succeeds { result.recovery.is_between_regions() and result.done == 0 }
+
   SecondPass { earlier, recovery: Recovery.start(retries) }
 }
 
 // Returns the next second of the improved recovery, or none after the last. Until then, the disc
 // may yet turn out to be another one, so nothing can be kept.
 pub fn SecondPass.next_second(edit self) -> Progress? {
+  proved require @recovery.is_between_regions()
+  claim if succeeds and result is not none { @recovery.is_between_regions() }
+
+  // Each sample is handed on no worse than it was, and is listed for just the doubt that it has
+  // now.
+  claim if succeeds and result is some(progress) {
+    @done == min(old @done + 44_100, @earlier.length)
+      and progress.sound.size == @done - old @done
+      and every position in old @done..@done {
+        is_no_worse(
+          progress.sound[position - old @done],
+          @window.best.doubt_at(position),
+          @window.earlier.sample_at(position),
+          @window.earlier.doubt_at(position),
+        )
+      }
+  }
+
+  claim if succeeds and result is some(progress) {
+    @window.best.is_added_to(progress.spans + @spans, old @spans, old @done, @done)
+      and @spans.size <= if @done == @earlier.length { 0 } else { 1 }
+  }
+
+  claim if succeeds and result is not none { @window.best.sound.size <= 8 * 44_100 }
+
+  // A second with no doubts gets no read, and any other gets no more than in a first pass.
+  claim never uses Drive except [Reader.read]
+  claim never uses Window.verify except [SecondPass.verify]
+  claim if succeeds and result is not none {
+    Reader.read.calls.size
+      <= if @window.earlier.has_doubts(old @done, @done) { old @recovery.retries + 2 } else { 0 }
+  }
+
+  claim if succeeds and result is none {
+    @recognition.is_recognized and Reader.read.calls.size <= 3 * (old @recovery.retries + 2)
+  }
+
   length = @earlier.length
   if @done == length {
     @recognition.insist(edit @recovery)
@@ -54,6 +96,12 @@ pub fn SecondPass.next_second(edit self) -> Progress? {
 }
 
 fn SecondPass.take_progress(edit self, end: Size) -> Progress {
+  claim @window.best.is_added_to(result.spans + @spans, old @spans, old @done, end)
+  claim @spans.size <= if end >= @earlier.length { 0 } else { 1 }
+  claim result.sound == @window.best.between(old @done, end) and @done == end
+  claim identical(@window, old @window) and identical(@recovery, old @recovery)
+  claim @earlier.length == old @earlier.length
+
   start = replace(edit @done, end)
   @newly_verified += @window.newly_verified(start, end)
   @window.best.list_doubts(edit @spans, start, end)
@@ -62,8 +110,25 @@ fn SecondPass.take_progress(edit self, end: Size) -> Progress {
   Progress { sound: @window.best.between(start, end), spans: replace(edit @spans, kept) }
 }
 
+spec fn SecondPass.is_working_on(self, reads: Reads) -> Bool {
+  @recovery.is_between_regions() and reads.attempts <= @recovery.retries + 2
+}
+
+spec fn SecondPass.is_same_second(self, before: SecondPass) -> Bool {
+  @done == before.done
+    and @spans == before.spans
+    and @window.earlier == before.window.earlier
+    and @earlier.length == before.earlier.length
+    and @recovery.retries == before.recovery.retries
+}
+
 // Goes over the second from each footing that may help. All of them share the same reads.
 fn SecondPass.reread(edit self, edit reads: Reads) {
+  proved require @is_working_on(reads)
+  claim if succeeds { @is_working_on(reads) and @is_same_second(old self) }
+  claim Reader.read.calls.size == reads.attempts - old reads.attempts
+  claim reads.attempts <= old @recovery.retries + 2
+
   var stuck: Int = @done
   is_carried = @carry_position(edit reads)
   if is_carried { stuck = @verify(edit reads) }
@@ -78,6 +143,11 @@ fn SecondPass.reread(edit self, edit reads: Reads) {
 
 // Readies the recovery to go into this second from an exact position, if any is within reach.
 fn SecondPass.carry_position(edit self, edit reads: Reads) -> Bool {
+  proved require @is_working_on(reads)
+  claim if succeeds { @is_working_on(reads) and @is_same_second(old self) }
+  claim Reader.read.calls.size == reads.attempts - old reads.attempts
+  claim reads.attempts <= old @recovery.retries + 2
+
   nearest = Search { record: @window.best, doubt: none }.last_in(@earliest_anchor(), @done)
 
   // Starting afresh would mean crossing any damage since the anchor again, so it's only worth it
@@ -103,6 +173,11 @@ fn SecondPass.readable_anchor(
   doubt: Doubt?,
   nearest: Anchor,
 ) -> Anchor? {
+  proved require @is_working_on(reads)
+  claim if succeeds { @is_working_on(reads) and @is_same_second(old self) }
+  claim Reader.read.calls.size == reads.attempts - old reads.attempts
+  claim reads.attempts <= old @recovery.retries + 2
+
   for from in [nearest.position, @earliest_anchor()] {
     _ = @recovery.read_again(edit reads, from)
     search = Search { record: @window.best, doubt, readings: reads.readings, holders: 1 }
@@ -122,6 +197,14 @@ fn SecondPass.next_anchor(self, reads: Reads, doubt: Doubt?, from: Int) -> Ancho
 
 // Goes on from an exact position. Returns where the reads last agreed.
 fn SecondPass.verify(edit self, edit reads: Reads) -> Int {
+  proved require @is_working_on(reads)
+  claim if succeeds { @is_working_on(reads) and @is_same_second(old self) }
+  claim Reader.read.calls.size == reads.attempts - old reads.attempts
+  claim reads.attempts <= old @recovery.retries + 2
+  claim before Window.verify(_, taken, _) {
+    last Recovery.reread returned given and given == taken and Window.check(found: taken) returned _
+  }
+
   found = @recovery.reread(edit reads)
 
   // What was found of the next second is checked only if that's to be reread too.
@@ -133,6 +216,11 @@ fn SecondPass.verify(edit self, edit reads: Reads) -> Int {
 
 // Returns what to line reads up by for the second's gaps, if there are any that could be `shifted`.
 fn SecondPass.shifted_footing(edit self, edit reads: Reads, is_carried: Bool) -> Footing? {
+  proved require @is_working_on(reads)
+  claim if succeeds { @is_working_on(reads) and @is_same_second(old self) }
+  claim Reader.read.calls.size == reads.attempts - old reads.attempts
+  claim reads.attempts <= old @recovery.retries + 2
+
   gap = try @window.best.first_where(@done, reads.end, doubt => not is_agreed(doubt))
   search = Search { record: @window.best, doubt: :shifted }
   if search.last_in(@earliest_anchor(), gap) is some(nearest) {
@@ -145,6 +233,11 @@ fn SecondPass.shifted_footing(edit self, edit reads: Reads, is_carried: Bool) ->
 // Fills gaps with `shifted` sound. Each stretch of that may be off by a different amount, so
 // wherever the reads part from it, they're lined up again by the next.
 fn SecondPass.shift(edit self, edit reads: Reads, footing: Footing) {
+  proved require @is_working_on(reads)
+  claim if succeeds { @is_working_on(reads) and @is_same_second(old self) }
+  claim Reader.read.calls.size == reads.attempts - old reads.attempts
+  claim reads.attempts <= old @recovery.retries + 2
+
   @recovery.resume(footing)
   var is_lined_up = footing is :shifted(_)
   loop {

@@ -26,6 +26,10 @@ pub fn Window.new() -> Window { Window { earlier: Record(0, []), best: Record(0,
 
 // `next` is the stretch of the earlier recovery that follows the window.
 pub fn Window.slide(edit self, start: Size, next: Record) {
+  claim @earlier.start == start
+  claim @earlier.sound == (old @earlier.sound + next.sound)[start - old @earlier.start..]
+  claim @earlier.doubts == (old @earlier.doubts + next.doubts)[start - old @earlier.start..]
+
   @earlier.slide(start, next)
   @best.slide(start, next)
 }
@@ -48,15 +52,24 @@ pub fn Window.check(self, found: Record, from: Int, end: Int) {
 }
 
 spec fn Window.is_mismatch(self, found: Record, position: Int) -> Bool {
-  found.start <= position < found.end()
-    and found.doubt_at(position) is none
-    and @earlier.doubt_at(position) is none
+  found.verifies(position)
+    and @earlier.verifies(position)
     and found.sample_at(position) != @earlier.sample_at(position)
 }
 
 // Each listed sample from the position `from` on becomes what `found` has verified there, if any.
 pub fn Window.verify(edit self, found: Record, from: Int) {
   claim @earlier == old @earlier
+  claim every position in @best.start..@best.end() {
+    if from <= position
+        and found.verifies(position)
+        and (old @best).doubt_at(position) is not none {
+      @best.verifies(position) and @best.sample_at(position) == found.sample_at(position)
+    } else {
+      @best.doubt_at(position) == (old @best).doubt_at(position)
+        and @best.sample_at(position) == (old @best).sample_at(position)
+    }
+  }
 
   for position in max(from, found.start)..found.end() {
     if found.doubt_at(position) is none and @best.doubt_at(position) is not none {
@@ -68,6 +81,9 @@ pub fn Window.verify(edit self, found: Record, from: Int) {
 // Fills the gaps in `from..end` with what `found` has as `shifted`, apart from any seams.
 pub fn Window.shift(edit self, found: Record, from: Int, end: Int) {
   claim @earlier == old @earlier
+  claim every at in 0..@best.doubts.size {
+    (@best.doubts[at] is none) == (old @best.doubts[at] is none)
+  }
 
   for filling in seam.fillings(@best, found) {
     for position in max(from, filling.start)..min(end, filling.end) {
