@@ -7,8 +7,20 @@ if [ "$(df -Pk . | awk 'NR == 2 { print $4 }')" -lt 2000000 ]; then
   exit 0
 fi
 
-trap 'rm -rf disc.raw out' EXIT
+trap 'rm -rf disc.raw out earlier' EXIT
 head -c $((80 * 60 * 44100 * 4)) /dev/urandom > disc.raw
 "$PROGRAM" disc.raw out --jitter 256 --scratch 100000000-100500000
 cmp disc.raw out/sound.raw
 test ! -s out/doubts.txt
+
+# A second pass over it, with a doubt in every tenth second, reads only those.
+rm -rf out
+mkdir earlier
+ln disc.raw earlier/sound.raw
+awk 'BEGIN { for (at = 1000; at < 211680000; at += 441000) print at "-" at + 99, "unconfirmed 0:00.000" }' \
+  > earlier/doubts.txt
+"$PROGRAM" disc.raw out --improve earlier --drops 0 --errors 0 > summary
+cmp disc.raw out/sound.raw
+test ! -s out/doubts.txt
+grep -q '^reads: 960,' summary
+grep -qx 'newly verified: 48000' summary
