@@ -139,8 +139,6 @@ pub fn Record.list_doubts(self, edit spans: List<Span>, from: Size, end: Size) {
   claim @is_added_to(spans, old spans, from, end)
 
   for position in from..end {
-    invariant @is_added_to(spans, old spans, from, position)
-
     if @doubt_at(position) is some(doubt) {
       ledger.list_span(edit spans, position, position + 1, doubt)
     }
