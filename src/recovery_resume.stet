@@ -72,6 +72,9 @@ pub fn Recovery.reread(edit self, edit reads: Reads) -> Record {
 
   claim never uses Drive except [Reader.read]
   claim never uses Ledger.confirm except [Recovery.confirm_next]
+  claim before Recovery.start_again(_, _, anchor, _) {
+    last Pool.bear_out returned some(borne_out) and anchor == borne_out
+  }
 
   start = @ledger.done
   var pool = Pool()

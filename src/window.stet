@@ -29,6 +29,8 @@ pub fn Window.slide(edit self, start: Size, next: Record) {
   claim @earlier.start == start
   claim @earlier.sound == (old @earlier.sound + next.sound)[start - old @earlier.start..]
   claim @earlier.doubts == (old @earlier.doubts + next.doubts)[start - old @earlier.start..]
+  claim @best.sound == (old @best.sound + next.sound)[start - old @best.start..]
+  claim @best.doubts == (old @best.doubts + next.doubts)[start - old @best.start..]
 
   @earlier.slide(start, next)
   @best.slide(start, next)
