@@ -58,12 +58,14 @@
   leave that, a list beside it, or hidden `.saving~` files. The next run there removes them.
 - In EARLIER's list, a line has to have all three parts, but its time only has to look like one.
 - A second pass carries the position as a first one does: for four to six seconds from the last
-  verified anchor, across any damage. `shifted` seconds within that reach are reread.
+  verified anchor, across any damage. `shifted` seconds within that reach are reread, even if the
+  anchor then turns out to be unreadable.
+- A second is reread whole, so new damage to its verified samples uses up its retries too.
 - `unanchored` is worse than `shifted`, so such a second is reread, though only once if it's silent.
 - If the sound just before a second can't be read now, one read reaches back up to five seconds for
   an anchor. Failing that, reads are lined up by sound within the second.
-- Damage with no `shifted` sound before it still becomes `shifted` where the position is lost and
-  reads agree, even if no `shifted` sound follows.
+- Damage with no `shifted` sound before it still becomes `shifted` where reads agree on it beyond
+  that reach, even if no `shifted` sound follows.
 - A seam is 32 samples, and also any that would repeat the sound beside it. It's left, too, if only
   silence or repeating sound shows that the two sides join.
 - Other seconds are read only if the rereads didn't recognize the disc. They're the first, the last

@@ -10,6 +10,7 @@ and lists every sample that it couldn't verify.
     cmp disc.raw clean/sound.raw
     ./reread disc.raw holed --hole 300000-300999
     cat holed/doubts.txt
+    ./reread disc.raw mended --improve holed
 
 A disc is a file of raw CD audio: 44,100 samples a second, each two little-endian 16-bit channels.
 The folder gets `sound.raw`, in the same format and of the same length, and `doubts.txt`. The exit
@@ -24,6 +25,26 @@ the time at which to listen: `299992-301031 unconfirmed 0:06.802`. All other sam
 | `unconfirmed` | The retries ran out before enough reads agreed. These samples are one read's. |
 | `unanchored` | Silence or repeating sound that went on too long to keep count. Its length is a guess. |
 | `shifted` | Reads agree on the sound, but it follows over four seconds of silence, repeating sound or holes, so it may lie a few milliseconds early or late. |
+
+## A second pass
+After cleaning the disc, or with another drive, `reread DISC FOLDER --improve EARLIER` rereads only
+the seconds that have a listed sample in the folder EARLIER, which it never changes. FOLDER gets a
+whole recovery, which can be improved in turn. The other options apply to this pass alone, and the
+summary gains a line such as `newly verified: 148`.
+
+- **EARLIER is taken on trust.** What it verified stays verified, even if it can't be read now, and
+  isn't checked outside the seconds that are reread. So don't edit its sound or its list.
+- A listed sample is verified by this pass's reads alone. Otherwise it keeps its value and reason.
+- If the position can now be carried up to `shifted` sound, that's reread and verified in its true
+  place. If not, it's kept, and damage before or within it becomes `shifted` where reads agree.
+  Where two stretches don't exactly join, a seam of 32 samples or more stays listed.
+
+It exits with 2 and saves nothing if EARLIER lacks a file, if a line of its list is wrong, or if the
+disc doesn't match. That means that the lengths differ, that no read holds any distinct sound that
+EARLIER has verified or `shifted`, or that the reads would verify another value for a verified
+sample. Up to three other seconds may be read to recognize the disc, and one piece of 32 samples is
+enough. So **discs that share sound can't always be told apart**, as when two of one length open with
+the same announcement. A recovery with no distinct sound at all matches no disc.
 
 ## The drive
 `--help` lists the options, and their defaults. A run with the same options gives the same result.
@@ -50,19 +71,22 @@ reads, and the drive's clock, which is simulated, so nothing waits.
    Then three have to agree.
 4. It takes one second at a time. Each retry is slower, and after `--retries` of them it lists what's
    left and goes on (src/recovery.stet, src/ledger.stet).
+5. A second pass starts that same recovery from an anchor in the earlier sound (src/second_pass.stet,
+   src/landmark.stet), and takes from it only what's an improvement (src/window.stet, src/seam.stet).
 
 A full disc of 80 minutes takes about 5 seconds and under 15 MB. Memory doesn't grow with the disc,
-but damage in a long silence can take about 1 MB for each retry that's allowed.
+but damage in a long silence can take about 1 MB for each retry that's allowed. A second pass over
+it takes from 1 second with one doubt to 12 with millions, and its memory doesn't grow with the list.
 
 ## What's proved, and what's only tested
 The numbers are those of the rules in NOTES.md. The proofs don't rule out a run that stops with an
 error, or that lists more than it has to, so it's tests that show a readable disc comes out verified.
 
 **Verified samples, and the list (1 and 4)**
-- Proved: the regions that are handed on add up to exactly the disc's length. Each sample in them is
-  either listed, or held by two reads with different serial numbers at the place where they were
-  lined up. One that got in by such an agreement is listed only as `shifted`, after the position was
-  lost. Spans are in order, and never overlap or run past the end.
+- Proved: in a first pass, the regions that are handed on add up to exactly the disc's length. Each
+  sample in them is either listed, or held by two reads with different serial numbers at the place
+  where they were lined up. One that got in by such an agreement is listed only as `shifted`, after
+  the position was lost. Spans are in order, and never overlap or run past the end.
 - Only tested: that the two files say what the regions do, and that whatever fails, there's never a
   sound without its list.
 
@@ -108,17 +132,35 @@ error, or that lists more than it has to, so it's tests that show a readable dis
 - Only tested: that `--retries` sets that number, and that the drive slows down for damage.
 
 **The window (6)**
-- Proved: no read for a region is longer than 460 sectors, which is just over six seconds. From one
-  region to the next, the sound kept for lining reads up comes to at most eight seconds, and the
+- Proved: in a first pass, no read is longer than 460 sectors, which is just over six seconds. From
+  one region to the next, the sound kept for lining reads up comes to at most eight seconds, and the
   record keeps no sound and at most one span.
 - Only tested: that nothing else in the extractor or the drive grows, by recovering a disc of 20 MB
   under a limit of 4 MB. The memory of the whole program was measured by hand.
 
 **Overwriting (7)**
 - Proved: no file is written but the sound and its list, and only under names that were found to be
-  free. Nothing is removed but an unfinished sound and the list beside it, and never the disc.
+  free. Nothing is removed but an unfinished sound and the list beside it, and never the disc or
+  a file of EARLIER.
 - Only tested: that the files have the right names, and that two runs into one folder take turns.
   Another program that makes a `doubts.txt` or `sound.unfinished` there during a run isn't noticed.
+
+**A second pass (10 to 12).** It confirms samples by the same code as a first, so what's proved above
+of reads, anchors, pauses and contradictions holds for it too.
+- Proved: each sample is handed on just as the earlier recovery had it, unless it was listed and is
+  now verified, or was `unconfirmed` or `unanchored` and is now `shifted`. The spans list exactly
+  the doubts that are left. A sample is newly verified only if two of this pass's reads agreed on it,
+  and only after they were checked against the second's verified samples. An anchor that's taken from
+  the recovery is all verified, or all `shifted`, whichever was asked for.
+- Proved: a second with no doubts gets no read, and any other at most `retries` + 2. The pass ends
+  well only if the disc was recognized, and at most three more seconds are read for that. It holds
+  at most eight seconds of the recovery, before and after.
+- Only tested: that EARLIER's files are read rightly and a bad list is refused, what counts as
+  recognizing a disc, that only verified sound lines up the reads that verify, where seams are left,
+  that spans are in order, and the length of a read. So is memory, with 50,000 spans in 12 MB.
+- Only tested: that it improves what it can, that unlisted samples are the disc's own, and that each
+  `shifted` span is one unbroken stretch of it. That's tried on 90 generated discs, each through
+  three passes with changing damage.
 
 Indexes and sums are checked at run time, and so is the size of the drive's answers. Agreement is
 evidence and not certainty: if separate reads make exactly the same mistake, it passes. That grows
@@ -130,3 +172,6 @@ likelier with `--drops` and with `--retries`. These can still pass, even with ex
   part of a read that's before its anchor.
 - Three reads make the same mistake, as when all of them drop a lone click in silence. That has only
   been seen at over 1,000 drops a minute.
+
+In a second pass, such a mistake in a reread second makes the right disc look like another, and it's
+refused. If the mistake was EARLIER's, only a run without `--improve` gets past it.
