@@ -1,11 +1,12 @@
 # Notes
 
 ## Open questions about the spec
-- **What if EARLIER has no distinct sound at all,** as when it's all silence or all `unconfirmed`?
-  Then no read can hold any, so we refuse it as a disc that "doesn't match". A run without
-  `--improve` is the way to try such a disc again.
-- **May FOLDER lie inside EARLIER?** We allow it, since the earlier recovery is its two files, and
-  those aren't touched.
+- **What if the WAV's FILE is the disc, or a file of a recovery?** The ticket says that FILE may lie
+  anywhere and is replaced, but rules 7 and 15 come first, so we refuse it. That covers the disc,
+  EARLIER's two files, FOLDER's three names, and any existing file called `sound.raw` or
+  `doubts.txt`, which we take for another recovery's.
+- **What if the WAV can't be saved once the recovery has been,** as when its disk fills up? We keep
+  the recovery, since the disc may not read as well again, and exit with 2 and a message that says so.
 
 ## Rules that must always hold
 1. A sample is called verified only when two separate physical reads agree on it.
@@ -26,6 +27,13 @@
     never count as reads.
 12. A second pass makes no read for a second that has no doubts, apart from at most three seconds
     that it reads to recognize the disc.
+13. An EARLIER with no distinct sound at all, as when it's all silence or all `unconfirmed`, matches
+    no disc, and is refused.
+14. FOLDER may lie inside EARLIER. The earlier recovery is its two files, and those aren't touched.
+15. After its header, the WAV has exactly the recovery's samples, so the list's positions and times
+    are true of it. The recovery is the same with it as without.
+16. The WAV is never half written. A run that's refused leaves FILE as it was, and one that's stopped
+    leaves the old file or the whole new one.
 
 ## Other rules
 - A region is one second. Its reads reach back to the last anchor, so a silent or damaged second is
@@ -71,3 +79,8 @@
 - Other seconds are read only if the rereads didn't recognize the disc. They're the first, the last
   and the most central of those that have distinct sound and weren't reread.
 - A disc that's refused only once it has been read leaves FOLDER behind, empty.
+- A FILE that can't be written, such as a pipe or one in a read-only folder, is refused before the
+  disc is read, as a folder is.
+- FILE may lie in a folder above FOLDER that the run makes, if both paths spell that folder alike.
+- If FILE is a link, the file that it leads to is replaced.
+- Runs that save to one FILE don't take turns. The last to finish wins.
