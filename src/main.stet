@@ -1,4 +1,4 @@
-// reread DISC FOLDER [--improve EARLIER]
+// reread DISC FOLDER [--improve EARLIER] [--wav FILE]
 //
 // Puts the disc in the simulated drive, and saves what can be recovered from it in the folder.
 import cli
@@ -7,6 +7,7 @@ import ./disc { DiscError }
 import ./drive { Drive, DriveError }
 import ./earlier { BadLine, Earlier, OtherLength }
 import ./fresh { MemoryTooLarge }
+import ./listening_copy { ListeningCopy, WavNotSaved, WavRefused }
 import ./recognition { Unrecognized }
 import ./recovery { Progress, Recovery, Retries }
 import ./report { Tally }
@@ -20,6 +21,7 @@ data Options {
   disc: cli.File,
   folder: cli.File,
   improve: cli.File?,        // build on the recovery in this folder, and reread only its doubts
+  wav: cli.File?,            // also save the sound as a WAV, replacing any file that's there
   retries: Retries = 16,     // extra reads allowed for each second of sound
   memory: Size = 256,        // sectors that the drive remembers
   jitter: Jitter = 100,      // samples by which a read may land off position
@@ -34,6 +36,7 @@ Options is cli.Cli {
   disc as "DISC",
   folder as "FOLDER",
   improve as "--improve EARLIER",
+  wav as "--wav FILE",
   scratches as "--scratch FIRST-LAST",
   holes as "--hole FIRST-LAST"
 }
@@ -63,17 +66,24 @@ const no_match: LogLine = "the disc doesn't match the earlier recovery"
 // sound never lacks its list, and a list with no draft beside it is that of a finished recovery.
 data Outputs { sound: Path, doubts: Path, draft: Path }
 
-// No other function changes a file, and these two only do once the folder's lock has been taken.
+// No other function changes a file, and the last three only do once the folder's lock has been
+// taken.
 claim never uses files except [
   files.read,
   io.make_folders,
   io.lock,
   discard_unfinished,
   save_recovery,
+  ListeningCopy.save,
 ]
 
 claim before discard_unfinished(_, _, _) { io.lock returned _ }
 claim before save_recovery(_, _, _) { io.lock returned _ }
+
+// So a run that's refused, at any point, leaves the old WAV.
+claim before ListeningCopy.save(_, sound) {
+  any save_recovery(outputs, _, _) returned _ { sound == outputs.sound }
+}
 
 fn recover(options: Options) -> Tally {
   folder = options.folder.path()
@@ -90,10 +100,18 @@ fn recover(options: Options) -> Tally {
     previous = earlier.open(earlier_files[0], earlier_files[1], Drive.length())
   }
 
+  var listening: ListeningCopy? = none
+  if options.wav is some(file) {
+    protected = [options.disc.path(), outputs.sound, outputs.doubts, outputs.draft] + earlier_files
+    listening = listening_copy.plan(file.path(), Drive.length(), protected)
+  }
+
   io.make_folders(folder)
   _lock = io.lock("{folder}/")
   discard_unfinished(options.disc.path(), earlier_files, outputs)
-  save_recovery(outputs, options.retries, previous)
+  tally = save_recovery(outputs, options.retries, previous)
+  if listening is some(planned) { planned.save(outputs.sound) }
+  tally
 }
 
 // Removes what's left of a run that was stopped before it named its sound.
@@ -215,6 +233,9 @@ fn main() -> u8 {
       Mismatch(mismatch) => io.report(2, "reread: {no_match} at sample {mismatch.position}")
       Unrecognized(_) =>
         io.report(2, "reread: {no_match}: no read holds any distinct sound from it")
+      WavRefused(wav) => io.report(2, "reread: can't save a WAV: {wav.obstacle}")
+      WavNotSaved(wav) =>
+        io.report(2, "reread: the recovery was saved, but not its WAV: {wav.obstacle}")
       DiscError(error) => io.report(2, "reread: {error.message}")
       DriveError(error) => io.report(2, "reread: {error.message}")
       io.Error(error) => io.report(2, "reread: {error}")

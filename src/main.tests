@@ -1,4 +1,5 @@
 // These tests run the real main on a simulated machine.
+import codec
 import server/scenarios {
   CommandResult, check_all_or_nothing, check_concurrent, main_host, read_file, read_file_bytes,
   run_command, write_file,
@@ -406,5 +407,132 @@ test "a hole in shifted sound is mended in line with it" with scenarios {
       == "220500-308727 unanchored 0:05.000\n308728-318699 shifted 0:07.000\n"
     sound = read_file_bytes("out/sound.raw") else panic("no sound was saved")
     expect sound[4 * 308_728..] == contents[4 * 308_708..4 * 318_680]
+  })
+}
+
+const old_copy = "an older listening copy\n"
+
+// The ticket's header for the counting disc, and then the sound.
+fn counting_wav(sound: [u8] = counting_disc()) -> List<u8> {
+  hex = "52494646 e45d0000 57415645 666d7420 10000000 01000200 44ac0000 10b10200 04001000"
+    + " 64617461 c05d0000"
+  (codec.from_hex(hex.replace(" ", "")) else panic("it's hex")) + sound
+}
+
+fn summary_of(reads: Str, verified: Str, doubtful: Str = "0, in 0 spans") -> Text {
+  "drive memory: 256 sectors\nreads: {reads} of the drive's time\n"
+    + "verified: {verified} samples\ndoubtful: {doubtful}\n"
+}
+
+test "--wav saves a header and the disc's own sound" with scenarios {
+  with_disc(counting_disc(), () => {
+    expect run_command("disc out --wav listen.wav")
+      == CommandResult { stdout: summary_of("2, in 0:03.762", "6000 of 6000") }
+    expect read_file_bytes("listen.wav") == counting_wav()
+    expect run_command("listen.wav again")
+      == CommandResult { stdout: summary_of("2, in 0:03.762", "6011 of 6011") }
+  })
+}
+
+test "each pass renews the WAV, doubtful samples and all" with scenarios {
+  with_disc(counting_disc(), () => {
+    write_file("copies/listen.wav", old_copy)
+    expect run_command("disc first --hole 3000-3099 --wav copies/listen.wav") == CommandResult {
+      exit_code: 1,
+      stdout: summary_of("18, in 0:10.876", "5856 of 6000", "144, in 1 span"),
+    }
+
+    holed = read_file_bytes("first/sound.raw") else panic("no sound was saved")
+    expect holed != counting_disc() and read_file_bytes("copies/listen.wav") == counting_wav(holed)
+    expect run_command("disc second --improve first --wav copies/listen.wav") == CommandResult {
+      stdout: summary_of("2, in 0:03.762", "6000 of 6000") + "newly verified: 144\n",
+    }
+
+    expect read_file_bytes("copies/listen.wav") == counting_wav()
+  })
+}
+
+test "an empty disc's WAV is a header alone, and may lie in the new folder" with scenarios {
+  with_disc("", () => {
+    expect run_command("disc out --wav out/listen.wav")
+      == CommandResult { stdout: summary_of("0, in 0:03.379", "0 of 0") }
+    expect read_file_bytes("out/listen.wav")
+      == concat(["RIFF$\0\0\0", counting_wav()[8..40], "\0\0\0\0"])
+  })
+}
+
+test "--wav changes nothing else, and has the recovery's samples" (holes: Holes, seed: u8)
+    with scenarios {
+  damage = holes.map(((first, extra)) => " --hole {first}-{Int(first) + extra}").join("")
+  options = "--memory 2 --retries 1 --seed {seed}{damage}"
+  with_disc(drive.to_bytes(speech(45_000)), () => {
+    expect run_command("disc out --wav listen.wav {options}") == run_command("disc plain {options}")
+    sound = read_file_bytes("plain/sound.raw") else panic("no sound was saved")
+    expect read_file_bytes("out/sound.raw") == sound
+    expect read_file("out/doubts.txt") == read_file("plain/doubts.txt")
+    expect read_file_bytes("listen.wav") is some(wav) and wav[44..] == sound
+  })
+}
+
+test "a run that's refused leaves the old WAV" with scenarios {
+  sound = guessed_sound()[..4 * 2950] + "xxxx".bytes + guessed_sound()[4 * 2951..]
+  (arguments, message) = each(
+    ("out --improve earlier", "{no_match} at sample 2950"),
+    ("out --memory 7000", "the drive's memory is too large to empty"),
+    ("earlier", "that folder already holds a recovery"),
+  )
+  with_earlier(sound, one_doubt, () => {
+    write_file("listen.wav", old_copy)
+    expect_refused("disc {arguments} --wav listen.wav", message)
+    expect read_file("listen.wav") == old_copy
+  })
+}
+
+const would_overwrite = "it would overwrite the disc, or a recovery's file"
+
+// Such a run doesn't get as far as making its folder, let alone reading the disc.
+fn expect_no_wav(command: Str, reason: Str) {
+  expect run_command(command) == refusal("can't save a WAV: {reason}")
+  expect not main_host().edit_disk(disk => disk.is_folder("out"))
+}
+
+test "the WAV never replaces the disc, or any recovery's file" with scenarios {
+  file = each(
+    "disc",
+    "earlier/../disc",
+    "earlier/sound.raw",
+    "earlier/doubts.txt",
+    "out/sound.raw",
+    "./out//doubts.txt",
+    "out/sound.unfinished",
+  )
+  with_earlier(guessed_sound(), one_doubt, () => {
+    expect_no_wav("disc out --wav {file} {each("", "--improve earlier")}", would_overwrite)
+    expect read_file_bytes("disc") == counting_disc()
+  })
+}
+
+test "nor does it on a disk that ignores case" with scenarios {
+  with_disc("abcd", () => {
+    main_host().edit_disk(disk => { disk.ignores_case = true })
+    result = run_command("disc out --wav out/{each("SOUND.RAW", "Doubts.txt")}")
+    expect result.exit_code == 2
+    expect result.stderr == "reread: the recovery was saved, but not its WAV: {would_overwrite}\n"
+    expect read_file("out/sound.raw") == "abcd" and read_file("out/doubts.txt") == ""
+  })
+}
+
+test "the WAV may lie beside a recovery, or have a name like one's" with scenarios {
+  file = each("earlier/listen.wav", "sound.raw", "out/sound.raw.wav", "disc.wav")
+  with_earlier(guessed_sound(), one_doubt, () => {
+    _ = expect_exact(counting_disc(), "--improve earlier --wav {file}")
+    expect read_file_bytes(file) == counting_wav()
+  })
+}
+
+test "a folder may lie inside the earlier recovery's" with scenarios {
+  with_earlier(guessed_sound(), one_doubt, () => {
+    expect run_command("disc earlier/next --improve earlier").exit_code == 0
+    expect read_file_bytes("earlier/next/sound.raw") == counting_disc()
   })
 }
