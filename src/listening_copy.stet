@@ -1,4 +1,5 @@
 // Where a run may save its WAV, and when. The WAV replaces what's there, unless that's needed.
+import cli
 import io
 import ./wav
 
@@ -21,26 +22,51 @@ pub Obstacle is Shown {
 pub data WavRefused { obstacle: Obstacle }
 pub data WavNotSaved { obstacle: Obstacle }
 
-pub fn plan(path: Path, length: Size, take protected: List<Path>) -> ListeningCopy {
+// Refuses a WAV that couldn't be saved once the recovery's `folder` has been made.
+pub fn plan(
+  file: cli.File,
+  folder: Path,
+  length: Size,
+  take protected: List<Path>,
+) -> ListeningCopy {
+  path = file.path()
   fitting = wav.Length.of(length) else fail WavRefused { obstacle: :too_long }
-  is_refused = would_harm(path, protected) catch error {
+  {
+    if io.is_within(folder, path) { fail io.error(path, :is_folder) }
+    if would_harm(path, protected) { fail WavRefused { obstacle: :protected } }
+    rehearse_save(path) catch io.Error(error) {
+      if not (error.reason is :missing and makes_room_for(folder, file)) { fail error }
+    }
+  } catch io.Error(error) {
     fail WavRefused { obstacle: :unwritable(error) }
   }
 
-  if is_refused { fail WavRefused { obstacle: :protected } }
   ListeningCopy { path, length: fitting, protected }
 }
 
 pub fn ListeningCopy.save(self, sound: Path) {
-  // A link, or a disk that ignores case, may only lead to the recovery now that it exists.
-  is_refused = would_harm(@path, @protected) catch error {
+  {
+    // A link, or a disk that ignores case, may only lead to the recovery now that it exists.
+    if would_harm(@path, @protected) { fail WavNotSaved { obstacle: :protected } }
+    wav.save(@path, io.open(sound), @length)
+  } catch io.Error(error) {
     fail WavNotSaved { obstacle: :unwritable(error) }
   }
+}
 
-  if is_refused { fail WavNotSaved { obstacle: :protected } }
-  wav.save(@path, io.open(sound), @length) catch error {
-    fail WavNotSaved { obstacle: :unwritable(error) }
-  }
+type Abandoned {}
+
+// Begins a save and abandons it, so it fails as a real one would, but changes nothing.
+fn rehearse_save(path: Path) {
+  io.save_with(path, _ => fail Abandoned {}) catch Abandoned(_) {}
+}
+
+// Whether the file lies in `folder` itself, or in one above it. The limits in package.stet don't
+// let us look at those above, so they're compared as they're spelled.
+fn makes_room_for(folder: Path, file: cli.File) -> Bool {
+  name = file.path().name() else return false
+  io.is_within("{folder}/{name}", file.path())
+    or folder.display().starts_with("{file.setting().parent_folder()}/")
 }
 
 fn would_harm(path: Path, protected: [Path]) -> Bool {
@@ -53,4 +79,6 @@ fn would_harm(path: Path, protected: [Path]) -> Bool {
     and (has_recovery_name(path.display()) or has_recovery_name(io.real_path(path)))
 }
 
-fn has_recovery_name(path: Str) -> Bool { path.split('/').last() is some("sound.raw" | "doubts.txt") }
+fn has_recovery_name(path: Str) -> Bool {
+  path.split('/').last() is some("sound.raw" | "doubts.txt")
+}

@@ -72,6 +72,7 @@ claim never uses files except [
   files.read,
   io.make_folders,
   io.lock,
+  listening_copy.rehearse_save,
   discard_unfinished,
   save_recovery,
   ListeningCopy.save,
@@ -103,7 +104,7 @@ fn recover(options: Options) -> Tally {
   var listening: ListeningCopy? = none
   if options.wav is some(file) {
     protected = [options.disc.path(), outputs.sound, outputs.doubts, outputs.draft] + earlier_files
-    listening = listening_copy.plan(file.path(), Drive.length(), protected)
+    listening = listening_copy.plan(file, folder, Drive.length(), protected)
   }
 
   io.make_folders(folder)

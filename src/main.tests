@@ -536,3 +536,34 @@ test "a folder may lie inside the earlier recovery's" with scenarios {
     expect read_file_bytes("earlier/next/sound.raw") == counting_disc()
   })
 }
+
+test "a WAV is refused if it would be a folder, or its own folder is missing" with scenarios {
+  (file, reason) = each(
+    ("missing/listen.wav", "no such file or folder"),
+    ("out/pass/deeper/listen.wav", "no such file or folder"),
+    ("out/passes/listen.wav", "no such file or folder"),
+    ("ou/listen.wav", "no such file or folder"),
+    ("copies/listen.wav/listen.wav", "it isn't a folder"),
+    ("copies", "it's a folder"),
+    ("out/pass", "it's a folder"),
+    ("out", "it's a folder"),
+  )
+  with_disc(counting_disc(), () => {
+    write_file("copies/listen.wav", old_copy)
+    expect_no_wav("disc out/pass --wav {file}", "\"{file}\": {reason}")
+    expect read_file("copies/listen.wav") == old_copy
+  })
+}
+
+test "the WAV may lie in any folder that's made for the recovery" with scenarios {
+  (folder, file) = each(
+    ("out/", "./out/listen.wav"),
+    ("out", "/here/out/listen.wav"),
+    ("out/pass", "out/pass/listen.wav"),
+    ("out/pass", "out/listen.wav"),
+  )
+  with_disc(counting_disc(), () => {
+    expect run_command("disc {folder} --wav {file}").exit_code == 0
+    expect read_file_bytes(file) == counting_wav()
+  })
+}
