@@ -567,3 +567,45 @@ test "the WAV may lie in any folder that's made for the recovery" with scenarios
     expect read_file_bytes(file) == counting_wav()
   })
 }
+
+test "whatever fails, the WAV is the old file, or the whole of a saved recovery" with scenarios {
+  with_earlier(guessed_sound(), one_doubt, () => {
+    write_file("listen.wav", old_copy)
+    command = "disc out --memory 1 --wav listen.wav {each("", "--improve earlier")}"
+    var exit_code = -1
+    simulate(() => { exit_code = run_command(command).exit_code })
+    if exit_code == 0 or read_file_bytes("listen.wav") != old_copy.bytes {
+      expect read_file_bytes("listen.wav") == counting_wav()
+      expect read_file_bytes("out/sound.raw") == counting_disc()
+    }
+  })
+}
+
+test "a recovery is kept if there's no room left for its WAV" with scenarios {
+  with_disc(counting_disc(), () => {
+    write_file("listen.wav", old_copy)
+    main_host().edit_disk(disk => { disk.free_bytes = 36_000 })
+    expect run_command("disc out --wav listen.wav") == CommandResult {
+      ..refusal("the recovery was saved, but not its WAV: \"listen.wav\": the disk is full"),
+      stdout: summary_of("2, in 0:03.762", "6000 of 6000"),
+    }
+
+    expect read_file("listen.wav") == old_copy
+    expect read_file_bytes("out/sound.raw") == counting_disc() and read_file("out/doubts.txt") == ""
+
+    main_host().edit_disk(disk => { disk.free_bytes = 1_000_000 })
+    expect run_command("disc again --improve out --wav listen.wav").exit_code == 0
+    expect read_file_bytes("listen.wav") == counting_wav()
+  })
+}
+
+test "of two runs at once, one's WAV is left whole" with scenarios {
+  (folder, file) = each(("other", "listen.wav"), ("out", "listen.wav"), ("out", "out/listen.wav"))
+  with_disc(
+    "abcd",
+    () => check_concurrent(
+      "disc out --memory 1 --wav {file}",
+      "disc {folder} --memory 1 --hole 0-0 --wav {file}",
+    ),
+  )
+}
