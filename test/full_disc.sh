@@ -2,19 +2,20 @@
 # Recovers a full disc of 80 minutes, with a scratch, through the built program.
 set -eu
 
-if [ "$(df -Pk . | awk 'NR == 2 { print $4 }')" -lt 2000000 ]; then
-  echo "it needs 2 GB of free disk space" > "$SKIP_FILE"
+if [ "$(df -Pk . | awk 'NR == 2 { print $4 }')" -lt 3000000 ]; then
+  echo "it needs 3 GB of free disk space" > "$SKIP_FILE"
   exit 0
 fi
 
-trap 'rm -rf disc.raw out earlier' EXIT
+trap 'rm -rf disc.raw out earlier listen.wav' EXIT
 head -c $((80 * 60 * 44100 * 4)) /dev/urandom > disc.raw
-"$PROGRAM" disc.raw out --jitter 256 --scratch 100000000-100500000
+"$PROGRAM" disc.raw out --jitter 256 --scratch 100000000-100500000 --wav listen.wav
 cmp disc.raw out/sound.raw
+cmp -i 0:44 disc.raw listen.wav
 test ! -s out/doubts.txt
 
 # A second pass over it, with a doubt in every tenth second, reads only those.
-rm -rf out
+rm -rf out listen.wav
 mkdir earlier
 ln disc.raw earlier/sound.raw
 awk 'BEGIN { for (at = 1000; at < 211680000; at += 441000) print at "-" at + 99, "unconfirmed 0:00.000" }' \
