@@ -1,5 +1,6 @@
 // Where a run may save its WAV, and when. The WAV replaces what's there, unless that's needed.
 import cli
+import file_changes
 import io
 import ./wav
 
@@ -29,6 +30,10 @@ pub fn plan(
   length: Size,
   take protected: List<Path>,
 ) -> ListeningCopy {
+  claim if succeeds {
+    result.path == file.path() and result.length == length and result.protected == old protected
+  }
+
   path = file.path()
   fitting = wav.Length.of(length) else fail WavRefused { obstacle: :too_long }
   {
@@ -45,6 +50,15 @@ pub fn plan(
 }
 
 pub fn ListeningCopy.save(self, sound: Path) {
+  claim never uses files except [files.read, wav.save]
+  claim if succeeds { wav.save returned _ }
+  claim before wav.save(path, source, length) {
+    path == @path
+      and source.name == sound.display()
+      and length == @length
+      and every file in @protected { last io.is_same_file(path, file) returned false }
+  }
+
   {
     // A link, or a disk that ignores case, may only lead to the recovery now that it exists.
     if would_harm(@path, @protected) { fail WavNotSaved { obstacle: :protected } }
@@ -58,7 +72,10 @@ type Abandoned {}
 
 // Begins a save and abandons it, so it fails as a real one would, but changes nothing.
 fn rehearse_save(path: Path) {
-  io.save_with(path, _ => fail Abandoned {}) catch Abandoned(_) {}
+  claim never uses files except [file_changes.save_by_writer]
+  claim file_changes.save_by_writer never returned _
+
+  file_changes.save_by_writer(path, _ => fail Abandoned {}) catch Abandoned(_) {}
 }
 
 // Whether the file lies in `folder` itself, or in one above it. The limits in package.stet don't

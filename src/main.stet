@@ -87,6 +87,11 @@ claim before ListeningCopy.save(_, sound) {
 }
 
 fn recover(options: Options) -> Tally {
+  claim if succeeds and options.wav is not none { ListeningCopy.save returned _ }
+  claim if options.wav is none { ListeningCopy.save never called }
+  claim before save_recovery(_, _, _) { options.wav is none or listening_copy.plan returned _ }
+  claim before listening_copy.plan(_, _, _, protected) { protected.has(options.disc.path()) }
+
   folder = options.folder.path()
   outputs = Outputs {
     sound: "{folder}/sound.raw",
