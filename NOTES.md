@@ -79,8 +79,8 @@
 - Other seconds are read only if the rereads didn't recognize the disc. They're the first, the last
   and the most central of those that have distinct sound and weren't reread.
 - A disc that's refused only once it has been read leaves FOLDER behind, empty.
-- A FILE that can't be written, such as a pipe or one in a read-only folder, is refused before the
-  disc is read, as a folder is.
+- A pipe or a device, even /dev/null, is refused as a FILE that can't be written.
 - FILE may lie in a folder above FOLDER that the run makes, if both paths spell that folder alike.
-- If FILE is a link, the file that it leads to is replaced.
+- If FILE is a link, the file that it leads to is replaced. A link in FOLDER can't lead out of it.
+- A run that's stopped may leave a hidden `.saving~` file beside FILE. The next save removes it.
 - Runs that save to one FILE don't take turns. The last to finish wins.

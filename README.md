@@ -10,11 +10,12 @@ and lists every sample that it couldn't verify.
     cmp disc.raw clean/sound.raw
     ./reread disc.raw holed --hole 300000-300999
     cat holed/doubts.txt
-    ./reread disc.raw mended --improve holed
+    ./reread disc.raw mended --improve holed --wav listen.wav
 
 A disc is a file of raw CD audio: 44,100 samples a second, each two little-endian 16-bit channels.
 The folder gets `sound.raw`, in the same format and of the same length, and `doubts.txt`. The exit
-code is 0 if every sample was verified, 1 if some are listed, and 2 if nothing was recovered.
+code is 0 if every sample was verified, 1 if some are listed, and 2 if nothing was recovered or
+the WAV wasn't saved.
 
 ## The list of doubts
 Each line gives a span's first and last samples in `sound.raw`, counted from 0, then the reason, and
@@ -45,6 +46,20 @@ EARLIER has verified or `shifted`, or that the reads would verify another value 
 sample. Up to three other seconds may be read to recognize the disc, and one piece of 32 samples is
 enough. So **discs that share sound can't always be told apart**, as when two of one length open with
 the same announcement. A recovery with no distinct sound at all matches no disc.
+
+## A copy to listen to
+`--wav FILE`, in either pass, also saves the recovery as a WAV: a header of 44 bytes, and then all of
+`sound.raw`, doubtful samples too. So the list's positions and times are true of it. FILE may lie
+anywhere, even in the new FOLDER, but no folder is made for it. **A file that's already there is
+replaced,** in one step, so a run that's stopped leaves the old file or the whole new one.
+
+The run exits with 2 before it reads the disc, and saves nothing, if:
+- FILE is a folder, its own folder is missing, or it can't be written.
+- The disc has over 1,073,741,814 samples (about 6¾ hours), which is all that a WAV can hold.
+- FILE is the disc or a recovery's file. Any existing `sound.raw` or `doubts.txt` counts as one.
+
+The WAV is saved last. If that fails, as on a full disk, the recovery is kept, and the run says so and
+exits with 2. After that, or a stop at that point, a second pass with `--wav` makes the copy.
 
 ## The drive
 `--help` lists the options, and their defaults. A run with the same options gives the same result.
@@ -77,6 +92,7 @@ reads, and the drive's clock, which is simulated, so nothing waits.
 A full disc of 80 minutes takes about 5 seconds and under 15 MB. Memory doesn't grow with the disc,
 but damage in a long silence can take about 1 MB for each retry that's allowed. A second pass over
 it takes from 1 second with one doubt to 12 with millions, and its memory doesn't grow with the list.
+Its WAV takes about a second more.
 
 ## What's proved, and what's only tested
 The numbers are those of the rules in NOTES.md. The proofs don't rule out a run that stops with an
@@ -139,9 +155,9 @@ error, or that lists more than it has to, so it's tests that show a readable dis
   under a limit of 4 MB. The memory of the whole program was measured by hand.
 
 **Overwriting (7)**
-- Proved: no file is written but the sound and its list, and only under names that were found to be
-  free. Nothing is removed but an unfinished sound and the list beside it, and never the disc or
-  a file of EARLIER.
+- Proved: apart from the WAV, no file is written but the sound and its list, and only under names that
+  were found to be free. Nothing is removed but an unfinished sound and the list beside it, and never
+  the disc or a file of EARLIER.
 - Only tested: that the files have the right names, and that two runs into one folder take turns.
   Another program that makes a `doubts.txt` or `sound.unfinished` there during a run isn't noticed.
 
@@ -161,6 +177,17 @@ of reads, anchors, pauses and contradictions holds for it too.
 - Only tested: that it improves what it can, that unlisted samples are the disc's own, and that each
   `shifted` span is one unbroken stretch of it. That's tried on 90 generated discs, each through
   three passes with changing damage.
+
+**The WAV (7, 15 and 16)**
+- Proved: it's saved only if it was asked for, and only after the recovery has been, so a run that's
+  refused before then doesn't save one. A run that was asked for one doesn't end well without it.
+- Proved: what's written is a header of 44 bytes with the two right sizes, and then each second as
+  it's read from the saved `sound.raw`, once, in order and unchanged, and nothing else.
+- Proved: just before it's saved, FILE was found not to be any file on a list that includes the disc.
+- Only tested: that this list has EARLIER's and FOLDER's files, that other recoveries are spared, the
+  rest of the header, that the WAV goes to FILE and is given the disc's length, and which FILEs are
+  refused before the disc is read. So is that the recovery and the summary are the same without the
+  option, and that kills, power cuts and a full disk leave the old file or the whole new one.
 
 Indexes and sums are checked at run time, and so is the size of the drive's answers. Agreement is
 evidence and not certainty: if separate reads make exactly the same mistake, it passes. That grows
