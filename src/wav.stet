@@ -38,6 +38,7 @@ pub fn save(path: Path, sound: io.File, length: Length) {
   claim before file_changes.save_by_writer(saved, _, _) { saved == path }
   claim before write(_, source, samples) { source.name == sound.name and samples == length }
   claim write.calls.size <= 1
+  claim if succeeds { write returned _ }
 
   file_changes.save_by_writer(path, out => write(edit out, sound, length))
 }
