@@ -95,16 +95,19 @@ it takes from 1 second with one doubt to 12 with millions, and its memory doesn'
 Its WAV takes about a second more.
 
 ## What's proved, and what's only tested
-The numbers are those of the rules in NOTES.md. The proofs don't rule out a run that stops with an
-error, or that lists more than it has to, so it's tests that show a readable disc comes out verified.
+The numbers are those of the rules in NOTES.md. Three gaps are shared by all that follows:
+- The proofs are about what the reads agree on. That unlisted samples are really the disc's own is
+  only tested, and it can fail: see "What can still pass", below.
+- They allow a run that stops with an error, or lists more than it has to. That a readable disc comes
+  out verified is only tested.
+- They cover the sound and the list as they're worked out, a second at a time. That the two files say
+  the same, and that whatever fails there's never a sound without its list, is only tested.
 
 **Verified samples, and the list (1 and 4)**
-- Proved: in a first pass, the regions that are handed on add up to exactly the disc's length. Each
-  sample in them is either listed, or held by two reads with different serial numbers at the place
-  where they were lined up. One that got in by such an agreement is listed only as `shifted`, after
-  the position was lost. Spans are in order, and never overlap or run past the end.
-- Only tested: that the two files say what the regions do, and that whatever fails, there's never a
-  sound without its list.
+- Proved: a first pass gives exactly as many samples as the disc has. Each is either listed, or held
+  by two separate reads at that place, as they were lined up. A sample that was confirmed in that way
+  is listed only as `shifted`, after the position was lost. Spans are in order, and never overlap or
+  run past the end.
 
 **The drive's memory (2)**
 - Proved: each read that counts is a request of its own. It follows a flush of as many different
@@ -114,91 +117,98 @@ error, or that lists more than it has to, so it's tests that show a readable dis
   these, since timing can miss an answer that's partly from memory. Each seek can hide 28 sectors.
 
 **Lining reads up (3)**
-- Proved: nothing becomes an anchor if it occurs again within 1,176 samples of the sound that it's
-  taken from. To start again after a long silence, two reads have to hold all of that sound. A read
-  is lined up only by the disc's start, or by an anchor that it holds within 588 samples of where it
-  was expected, and nowhere else up to that point, however many samples it may have dropped.
-- Proved: two reads confirm a sample only if each matches the recovered sound all the way back to the
-  anchor or to a *distinct* piece, or if they go on to agree on a distinct piece that no read has
-  later. The far side of damage is such a piece too. A piece is distinct if none of the region's
-  lined-up reads has it twice within 588 samples. So if damage hides the repeats from every read, a
-  repeating piece passes. A drop within a pause leaves no trace, so that takes the next rule.
-- Only tested: that all this lines reads up rightly, so that unlisted samples are the disc's own.
-  That's tried on 300 generated discs of speech-like noise, hiss, clicks, tones and silence, with
-  scratches, holes and up to 15 drops a minute, and on 40 with a loop and hundreds of drops a minute.
+- Proved: a piece of sound is never an anchor if it repeats within 1,176 samples. To start again after
+  a long silence, two reads have to hold the anchor and that much sound on each side.
+- Proved: a read is lined up only by the disc's start, or by an anchor. It has to hold the anchor
+  within 588 samples of the expected place, and nowhere earlier.
+- Proved: two reads confirm a sample only if something shows that they haven't slipped. Either both
+  match the recovered sound all the way back to the anchor or to a *distinct* piece, or they go on to
+  agree on a distinct piece that no lined-up read has up to 588 samples later. The far side of damage
+  has to be a piece of that last kind.
+- Distinct means only that no lined-up read has the piece twice within 588 samples of its place. So
+  mains hum, which repeats more slowly, can pass. So can any repeat that damage hides from every read.
+- Only tested: that all this puts reads in their true place. That's tried on 300 generated discs of
+  speech-like noise, hiss, clicks, tones and silence, with scratches, holes and up to 15 drops a
+  minute, and on 40 with a loop and hundreds of drops a minute.
 
 **Pauses (8)**
-- Proved: wherever the sound recovered since the anchor ends in 332 samples of pause, the next sample
-  is confirmed only if three separate reads have it at that position. That includes the first one
-  after the pause, and `shifted` sound. 332 is what a drop can leave of 588.
+- Proved: once the sound recovered since the anchor ends in 332 samples of pause, it takes three
+  separate reads to confirm the next sample. That includes the first one after the pause, and
+  `shifted` sound. 332 is what a drop can leave of 588.
 - Only tested: that this keeps the sound after a pause in place, and that three reads are asked for
   after damage, which can hide a pause. That's tried with equal drops in 300 generated pauses, at the
   start and end of the disc, within a second, between two, and in `shifted` sound.
 
 **Contradicted samples (9)**
-- Proved: a sample for which two of the region's lined-up reads give something else is confirmed only
-  if three separate reads have it. Each time the recovery advances with four or more reads lined up,
-  the same is true afterward of all that the region has confirmed since its anchor, or since damage
-  that it gave up on.
-- Only tested: that it advances after every read, and that two reads of two or three are enough.
+- Proved: if two of a second's lined-up reads give something else for a sample, it takes three
+  separate reads to confirm it. With four or more lined up, each check also takes back any sample of
+  that second that no longer meets this rule, as far back as the anchor or the last listed damage.
+- Only tested: that there's such a check after every read, and that two reads of two or three are
+  enough.
 
 **Retries (5)**
-- Proved: at most `retries` + 2 reads are made for a region, apart from flushes, and there's at most
-  one region for each second.
+- Proved: at most `retries` + 2 reads are made for each second, apart from flushes.
 - Only tested: that `--retries` sets that number, and that the drive slows down for damage.
 
 **The window (6)**
-- Proved: in a first pass, no read is longer than 460 sectors, which is just over six seconds. From
-  one region to the next, the sound kept for lining reads up comes to at most eight seconds, and the
-  record keeps no sound and at most one span.
+- Proved: in a first pass, no read is longer than 460 sectors, which is just over six seconds. At most
+  eight seconds of sound and one span of the list are kept from one second to the next.
 - Only tested: that nothing else in the extractor or the drive grows, by recovering a disc of 20 MB
   under a limit of 4 MB. The memory of the whole program was measured by hand.
 
 **Overwriting (7)**
-- Proved: apart from the WAV, no file is written but the sound and its list, and only under names that
-  were found to be free. Nothing is removed but an unfinished sound and the list beside it, and never
-  the disc or a file of EARLIER.
-- Only tested: that the files have the right names, and that two runs into one folder take turns.
-  Another program that makes a `doubts.txt` or `sound.unfinished` there during a run isn't noticed.
+- Proved: apart from the WAV, only the sound and its list are saved, and only under names that were
+  found to be free. The program asks to remove only an unfinished sound and the list beside it, and
+  first checks that neither is one of the files to be spared.
+- Only tested: that the files to be spared are the disc and EARLIER's, that the saved files have the
+  right names, and that two runs into one folder take turns.
+- Not covered: a save also clears away the hidden `.saving~` files of a stopped run, even one that's
+  given as the disc. And another program that makes a `doubts.txt` or `sound.unfinished` in FOLDER
+  during a run isn't noticed.
 
 **A second pass (10 to 12).** It confirms samples by the same code as a first, so what's proved above
 of reads, anchors, pauses and contradictions holds for it too.
-- Proved: each sample is handed on just as the earlier recovery had it, unless it was listed and is
-  now verified, or was `unconfirmed` or `unanchored` and is now `shifted`. The spans list exactly
-  the doubts that are left. A sample is newly verified only if two of this pass's reads agreed on it,
-  and only after they were checked against the second's verified samples. An anchor that's taken from
-  the recovery is all verified, or all `shifted`, whichever was asked for.
-- Proved: a second with no doubts gets no read, and any other at most `retries` + 2. The pass ends
-  well only if the disc was recognized, and at most three more seconds are read for that. It holds
-  at most eight seconds of the recovery, before and after.
-- Only tested: that EARLIER's files are read rightly and a bad list is refused, what counts as
-  recognizing a disc, that only verified sound lines up the reads that verify, where seams are left,
-  that spans are in order, and the length of a read. So is memory, with 50,000 spans in 12 MB.
-- Only tested: that it improves what it can, that unlisted samples are the disc's own, and that each
-  `shifted` span is one unbroken stretch of it. That's tried on 90 generated discs, each through
-  three passes with changing damage.
+- Proved: each sample keeps its value and its reason, unless it was listed and is now verified, or was
+  `unconfirmed` or `unanchored` and is now `shifted`. The list has exactly the doubts that are left.
+- Proved: a sample is newly verified only if two of this pass's reads agreed on it. An anchor that's
+  taken from the recovery is all verified or all `shifted`, and never a guess.
+- Proved: no read is made for a second with no doubts, apart from at most three seconds that are read
+  to recognize the disc. No second gets more than `retries` + 2 reads. The pass works on at most eight
+  seconds of the recovery at once.
+- **It isn't proved that another disc is refused.** It's proved only that the pass doesn't end well
+  until it has taken the disc for the right one. How it decides is only tested, and so is that it
+  compares its reads with all the verified samples of a second. Two unrelated discs of one length can
+  pass for each other, if both have a fade or a near-silent moment in the same place (REVIEWS.md).
+- Only tested: that EARLIER's files are read rightly and a bad list is refused, that only verified
+  sound lines up the reads that verify, where seams are left, that spans are in order, and the length
+  of a read. So is memory, with 50,000 spans in 12 MB.
+- Only tested: that it improves what it can, and that each `shifted` span is one unbroken stretch of
+  the disc. That's tried on 90 generated discs, each through three passes with changing damage.
 
 **The WAV (7, 15 and 16)**
 - Proved: it's saved only if it was asked for, and only after the recovery has been, so a run that's
   refused before then doesn't save one. A run that was asked for one doesn't end well without it.
 - Proved: what's written is a header of 44 bytes with the two right sizes, and then each second as
   it's read from the saved `sound.raw`, once, in order and unchanged, and nothing else.
-- Proved: just before it's saved, FILE was found not to be any file on a list that includes the disc.
-- Only tested: that this list has EARLIER's and FOLDER's files, that other recoveries are spared, the
-  rest of the header, that the WAV goes to FILE and is given the disc's length, and which FILEs are
-  refused before the disc is read. So is that the recovery and the summary are the same without the
-  option, and that kills, power cuts and a full disk leave the old file or the whole new one.
+- Proved: just before it's saved, FILE was found not to be the disc.
+- Only tested: that it's never a recovery's file, that it goes to FILE and is given the disc's length,
+  the rest of the header, and which FILEs are refused before the disc is read.
+- Only tested: that the recovery and the summary are the same without the option, and that kills,
+  power cuts and a full disk leave the old file or the whole new one.
 
-Indexes and sums are checked at run time, and so is the size of the drive's answers. Agreement is
-evidence and not certainty: if separate reads make exactly the same mistake, it passes. That grows
-likelier with `--drops` and with `--retries`. These can still pass, even with exit code 0:
+Indexes and sums are checked at run time, and so is the size of the drive's answers.
+
+**What can still pass.** Agreement is evidence and not certainty: if separate reads make exactly the
+same mistake, it passes. That grows likelier with `--drops` and with `--retries`. These can happen
+even with exit code 0:
 - Two reads drop as many samples in a pause of under 588, so that all later sound comes that much
   early. In a longer one, they each have to drop twice, or break its pattern in the very same way.
 - Two reads make up the same value for a hole of one sample, before two others have contradicted it.
   That's about 3 runs in 65,536. Reads for another second don't count against it, and nor does the
   part of a read that's before its anchor.
-- Three reads make the same mistake, as when all of them drop a lone click in silence. That has only
-  been seen at over 1,000 drops a minute.
+- Three reads make the same mistake, as when all of them drop a lone click in silence, or lose as many
+  samples over a few seconds of silence or hum. That has been seen, about once in some thousands of
+  runs, at 30 to 120 drops a minute.
 
 In a second pass, such a mistake in a reread second makes the right disc look like another, and it's
 refused. If the mistake was EARLIER's, only a run without `--improve` gets past it.
