@@ -1,12 +1,7 @@
 # Notes
 
 ## Open questions about the spec
-- **What if the WAV's FILE is the disc, or a file of a recovery?** The ticket says that FILE may lie
-  anywhere and is replaced, but rules 7 and 15 come first, so we refuse it. That covers the disc,
-  EARLIER's two files, FOLDER's three names, and any existing file called `sound.raw` or
-  `doubts.txt`, which we take for another recovery's.
-- **What if the WAV can't be saved once the recovery has been,** as when its disk fills up? We keep
-  the recovery, since the disc may not read as well again, and exit with 2 and a message that says so.
+None.
 
 ## Rules that must always hold
 1. A sample is called verified only when two separate physical reads agree on it.
@@ -34,6 +29,10 @@
     are true of it. The recovery is the same with it as without.
 16. The WAV is never half written. A run that's refused leaves FILE as it was, and one that's stopped
     leaves the old file or the whole new one.
+17. The WAV's FILE is refused if it's the disc, one of EARLIER's two files or FOLDER's three names,
+    or any existing file called `sound.raw` or `doubts.txt`, which is taken for another recovery's.
+18. If the WAV can't be saved once the recovery has been, the recovery is kept, since the disc may
+    not read as well again. The run exits with 2, and says so.
 
 ## Other rules
 - A region is one second. Its reads reach back to the last anchor, so a silent or damaged second is
