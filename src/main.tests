@@ -6,7 +6,8 @@ import server/scenarios {
 }
 import system { FakeDisk }
 import ./bench { drive_with }
-import ./sounds { counting, silence, speech }
+import ./drive { Sample }
+import ./sounds { counting, lettering, silence, speech }
 
 fn with_disc(contents: [u8], scene: fn()) {
   scenarios.run(main, autostart: false, files: [("disc", contents)], scene)
@@ -315,6 +316,9 @@ test "shifted sound is verified in its true place once the position reaches it" 
   })
 }
 
+const unrecognized =
+  "the disc doesn't match the earlier recovery: no read holds any distinct sound from it"
+
 test "another disc is refused" with scenarios {
   with_earlier(guessed_sound(), one_doubt, () => {
     write_file("letters", counting_disc().map(digit => digit - '0' + 'a'))
@@ -327,12 +331,44 @@ test "another disc is refused" with scenarios {
 test "a recovery with no doubts is copied, but only for its own disc" with scenarios {
   with_earlier(counting_disc(), "", () => {
     write_file("other", drive.to_bytes(speech(6000)))
-    expect_refused(
-      "other out --improve earlier",
-      "{no_match}: no read holds any distinct sound from it",
-    )
+    expect_refused("other out --improve earlier", unrecognized)
     summary = expect_exact(counting_disc(), "--improve earlier").lines()
     expect summary[1].starts_with("reads: 1,") and summary[4] == "newly verified: 0"
+  })
+}
+
+// Near-silence, with a click at each of these samples.
+fn quiet_moment(length: Size, clicks: [Int]) -> List<u8> {
+  List.filled_by(length, at => if clicks.has(at) { "/./." } else { "...." }).join("").into_bytes()
+}
+
+const all_shifted = "0-999 unconfirmed 0:00.000\n1000-5999 shifted 0:00.022\n"
+
+test "another disc is refused, though both have a near-silent moment" with scenarios {
+  contents = counting_disc()[..4 * 4500] + quiet_moment(1500, [300, 900])
+  with_earlier("????".repeat(1000).bytes + contents[4 * 960..4 * 5960], all_shifted, () => {
+    write_file("other", drive.to_bytes(lettering(4500)) + quiet_moment(1500, [310, 1200]))
+    write_file("listen.wav", old_copy)
+    expect_refused("other out --improve earlier --wav listen.wav", unrecognized)
+    expect read_file("listen.wav") == old_copy
+
+    write_file("disc", contents)
+    _ = expect_exact(contents, "--improve earlier")
+  })
+}
+
+// From the sample `at`, the sound is clipped, dips for 14 samples, and is clipped again.
+fn clipped_at(sound: [Sample], at: Size) -> List<u8> {
+  dip = "ABCDEFGHIJKLMN".chars.map(letter => "{letter}".repeat(4)).join("")
+  peak = "~~~~".repeat(100)
+  concat([drive.to_bytes(sound[..at]), peak, dip, peak, drive.to_bytes(sound[at + 214..])])
+}
+
+test "and though both were recorded too loud" with scenarios {
+  sound = "????".repeat(1000).bytes + clipped_at(counting(), 3000)[4 * 1000..]
+  with_earlier(sound, all_shifted, () => {
+    write_file("other", clipped_at(lettering(6000), 3020))
+    expect_refused("other out --improve earlier", unrecognized)
   })
 }
 

@@ -32,6 +32,14 @@ pub fn counting(length: Size = 6000) -> List<Sample> {
   List.filled_by(length, at => at.zero_pad(4).bytes.le32(0) else panic("it has four digits"))
 }
 
+// The text "aaaaaaab…", in which each four letters are one sample, and none comes twice.
+pub fn lettering(length: Size, first: u8 = 'a') -> List<Sample> {
+  List.filled_by(length, at => {
+    letters = [3, 2, 1, 0].map(place => first + u8(at / 26.pow(place) % 26))
+    letters.le32(0) else panic("it has four letters")
+  })
+}
+
 // Lengths of every order of size, from one sample to several seconds.
 pub fn any_length(edit rng: random.Rng) -> Size { 1 + rng.below(1 << rng.between(4, 18)) }
 
