@@ -3,6 +3,7 @@ import ./drive { Drive }
 import ./fresh { Reader, Reading }
 import ./record { Record }
 import ./recovery { Reads, Recovery }
+import ./telling
 
 const max_spares = 3
 
@@ -19,10 +20,22 @@ pub type Unrecognized {}
 pub fn Recognition.new() -> Recognition { Recognition {} }
 
 pub fn Recognition.look_in(edit self, readings: [Reading], earlier: Record) {
+  claim if @is_recognized and not old @is_recognized {
+    any reading in readings { holds_telling_piece(reading, earlier) }
+  }
+
   @is_recognized = @is_recognized or readings.any(reading => is_from(reading, earlier))
 }
 
+spec fn holds_telling_piece(reading: Reading, earlier: Record) -> Bool {
+  any position in earlier.start..earlier.end() {
+    telling.is_held(earlier, position, reading.samples, reading.asked_start)
+  }
+}
+
 fn is_from(reading: Reading, earlier: Record) -> Bool {
+  claim if result { holds_telling_piece(reading, earlier) }
+
   start = reading.asked_start
   earlier.offset_in(reading.samples, start, start, start + reading.samples.size) is not none
 }
@@ -30,6 +43,8 @@ fn is_from(reading: Reading, earlier: Record) -> Bool {
 // Keeps the first and last seconds that have distinct sound, and the one nearest the disc's middle,
 // since one stretch of damage is least likely to cover those.
 pub fn Recognition.offer(edit self, earlier: Record, start: Size, end: Size, length: Size) {
+  claim @is_recognized == old @is_recognized
+
   if @is_recognized or earlier.first_distinct(start, end) is none { return }
   if @spares.size == max_spares {
     is_last_nearer = (@spares[2].start - length / 2).abs() < (@spares[1].start - length / 2).abs()
@@ -42,6 +57,7 @@ pub fn Recognition.offer(edit self, earlier: Record, start: Size, end: Size, len
 // Fails unless some read has held the earlier sound, or one of the spare seconds does now.
 pub fn Recognition.insist(edit self, edit recovery: Recovery) {
   claim if succeeds { @is_recognized }
+  claim if succeeds and not old @is_recognized { is_on_disc returned true }
   claim if old @is_recognized { Reader.read.calls.size == 0 }
   claim Reader.read.calls.size <= 3 * (old recovery.retries + 2)
   claim is_on_disc.calls.size <= 3
@@ -59,6 +75,9 @@ pub fn Recognition.insist(edit self, edit recovery: Recovery) {
 fn is_on_disc(spare: Record, edit recovery: Recovery) -> Bool {
   claim Reader.read.calls.size <= old recovery.retries + 2
     and recovery.retries == old recovery.retries
+  claim if succeeds and result {
+    any Reader.read returned some(reading) { holds_telling_piece(reading, spare) }
+  }
 
   var reads = Reads(spare.end())
   while recovery.read_again(edit reads, spare.start) {

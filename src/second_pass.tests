@@ -10,7 +10,7 @@ import ./recognition { Unrecognized }
 import ./record { Record }
 import ./report
 import ./simulator { Faults, Simulator, Stretch }
-import ./sounds { any_length, any_recording, silence, speech, tone }
+import ./sounds { any_length, any_recording, silence, sparse, speech, tone }
 import ./window { Mismatch }
 
 with Fs, Disk, FileInfo, FileControl = FakeDisk.new()
@@ -488,4 +488,25 @@ test "with damage in a long silence, a second pass verifies all that a first one
   faults = drive_faults([Stretch { first: 20_000, last: 20_099 }])
   before = recovery_of(recording, [span(10_000, recording.size)])
   expect improved(recording, before, faults, 1).spans == first_pass(recording, faults, 1).spans
+}
+
+// Two interviews that have the very same sparse sound, and each its own speech at one place in it.
+// The hole comes after that speech, or else loses the position before it, so that it's `shifted`.
+test "sparse sound never passes one disc for another, nor hides the right one's speech" {
+  set_time_limit(120s)
+  var rng = random.new(u64(each(0..40)))
+  lost = rng.below(2) * 6 * second
+  before = sparse(lost + rng.between(5000, 2 * second), rng.between(2, 15), edit rng)
+  after = sparse(rng.between(20_000, second), rng.between(2, 15), edit rng)
+  spoken = rng.between(100, 5000)
+  (recording, other) = (before + speech(spoken) + after, before + speech(spoken, 2) + after)
+
+  gap = before.size + spoken + rng.between(10_000, after.size - 1000)
+  var holes = [Stretch { first: gap, last: gap + 99 }].list()
+  if lost > 0 { holes.push(Stretch { first: 0, last: lost }) }
+  recovered = first_pass(recording, drive_faults(holes, rng.next()), 1)
+
+  faults = drive_faults(if rng.below(2) == 0 { holes } else { [] }, rng.next())
+  expect improved(other, recovered, faults, 1) fails _
+  expect_honest(recording, improved(recording, recovered, faults, 1))
 }

@@ -27,6 +27,12 @@ pub fn clicks(length: Size, seed: u64) -> List<Sample> {
   List.filled_by(length, _ => u32(Int(rng.below(1500) == 0)))
 }
 
+// Sound with this many different values, as when it's quiet or clipped. One is far the commonest.
+pub fn sparse(length: Size, values: Size, edit rng: random.Rng) -> List<Sample> {
+  rarity = rng.between(1, 20)
+  List.filled_by(length, _ => if rng.below(rarity) == 0 { u32(rng.below(values)) } else { 0 })
+}
+
 // The text "000000010002…5999", in which each number is one sample.
 pub fn counting(length: Size = 6000) -> List<Sample> {
   List.filled_by(length, at => at.zero_pad(4).bytes.le32(0) else panic("it has four digits"))
