@@ -22,8 +22,9 @@ None.
     never count as reads.
 12. A second pass makes no read for a second that has no doubts, apart from at most three seconds
     that it reads to recognize the disc.
-13. An EARLIER with no distinct sound at all, as when it's all silence or all `unconfirmed`, matches
-    no disc, and is refused.
+13. A second pass saves nothing unless one of its reads held a *telling* piece of EARLIER: 32
+    distinct samples, all verified or all `shifted`, with at least 16 different values. An EARLIER
+    with none matches no disc.
 14. FOLDER may lie inside EARLIER. The earlier recovery is its two files, and those aren't touched.
 15. After its header, the WAV has exactly the recovery's samples, so the list's positions and times
     are true of it. The recovery is the same with it as without.
@@ -33,6 +34,8 @@ None.
     or any existing file called `sound.raw` or `doubts.txt`, which is taken for another recovery's.
 18. If the WAV can't be saved once the recovery has been, the recovery is kept, since the disc may
     not read as well again. The run exits with 2, and says so.
+19. The right disc is accepted where EARLIER's speech can be read again, within rules 5 and 12,
+    however quiet or clipped its other sound is.
 
 ## Other rules
 - A region is one second. Its reads reach back to the last anchor, so a silent or damaged second is
@@ -76,7 +79,10 @@ None.
 - A seam is 32 samples, and also any that would repeat the sound beside it. It's left, too, if only
   silence or repeating sound shows that the two sides join.
 - Other seconds are read only if the rereads didn't recognize the disc. They're the first, the last
-  and the most central of those that have distinct sound and weren't reread.
+  and the most central of those that have a whole telling piece and weren't reread.
+- Until the disc is recognized, a reread second's spare retries go to its telling pieces.
+- To recognize the disc, a read is searched for EARLIER's first telling piece, then for the first
+  after that one's end, and so on. So it can take 63 readable samples in a row.
 - A disc that's refused only once it has been read leaves FOLDER behind, empty.
 - A pipe or a device, even /dev/null, is refused as a FILE that can't be written.
 - FILE may lie in a folder above FOLDER that the run makes, if both paths spell that folder alike.

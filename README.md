@@ -41,11 +41,11 @@ summary gains a line such as `newly verified: 148`.
   Where two stretches don't exactly join, a seam of 32 samples or more stays listed.
 
 It exits with 2 and saves nothing if EARLIER lacks a file, if a line of its list is wrong, or if the
-disc doesn't match. That means that the lengths differ, that no read holds any distinct sound that
-EARLIER has verified or `shifted`, or that the reads would verify another value for a verified
+disc doesn't match. That means that the lengths differ, that no read holds a telling piece that
+EARLIER has verified or `shifted` (32 distinct samples, with at least 16 different values), or that the reads would verify another value for a verified
 sample. Up to three other seconds may be read to recognize the disc, and one piece of 32 samples is
 enough. So **discs that share sound can't always be told apart**, as when two of one length open with
-the same announcement. A recovery with no distinct sound at all matches no disc.
+the same announcement. A recovery with no telling piece matches no disc.
 
 ## A copy to listen to
 `--wav FILE`, in either pass, also saves the recovery as a WAV: a header of 44 bytes, and then all of

@@ -237,8 +237,7 @@ fn main() -> u8 {
         io.report(2, "reread: line {line.number} of the earlier list {line.fault.message}")
       OtherLength(_) => io.report(2, "reread: {no_match}: their lengths differ")
       Mismatch(mismatch) => io.report(2, "reread: {no_match} at sample {mismatch.position}")
-      Unrecognized(_) =>
-        io.report(2, "reread: {no_match}: no read holds any distinct sound from it")
+      Unrecognized(_) => io.report(2, "reread: {no_match}: no read holds a telling piece of it")
       WavRefused(wav) => io.report(2, "reread: can't save a WAV: {wav.obstacle}")
       WavNotSaved(wav) =>
         io.report(2, "reread: the recovery was saved, but not its WAV: {wav.obstacle}")

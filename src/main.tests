@@ -317,7 +317,7 @@ test "shifted sound is verified in its true place once the position reaches it" 
 }
 
 const unrecognized =
-  "the disc doesn't match the earlier recovery: no read holds any distinct sound from it"
+  "the disc doesn't match the earlier recovery: no read holds a telling piece of it"
 
 test "another disc is refused" with scenarios {
   with_earlier(guessed_sound(), one_doubt, () => {

@@ -1,4 +1,5 @@
 // Decides whether the disc is the one that the earlier recovery was made from.
+import ./anchor { anchor_samples, find_near, search_radius }
 import ./drive { Drive }
 import ./fresh { Reader, Reading }
 import ./record { Record }
@@ -14,7 +15,7 @@ pub type Recognition {
 }
   claim @spares.size <= max_spares
 
-// No read held any of the earlier recovery's distinct sound.
+// No read held a telling piece of the earlier recovery.
 pub type Unrecognized {}
 
 pub fn Recognition.new() -> Recognition { Recognition {} }
@@ -37,15 +38,25 @@ fn is_from(reading: Reading, earlier: Record) -> Bool {
   claim if result { holds_telling_piece(reading, earlier) }
 
   start = reading.asked_start
-  earlier.offset_in(reading.samples, start, start, start + reading.samples.size) is not none
+  var next: Int = start
+  while telling.first_in(earlier, next, start + reading.samples.size) is some(position) {
+    next = position + anchor_samples
+    piece = earlier.between(position, next)
+    if find_near(piece, reading.samples, position - start, search_radius) is :once(_) {
+      prove telling.is_held(earlier, position, reading.samples, start)
+      return true
+    }
+  }
+
+  false
 }
 
-// Keeps the first and last seconds that have distinct sound, and the one nearest the disc's middle,
-// since one stretch of damage is least likely to cover those.
+// Keeps the first and last seconds that have a telling piece, and the one nearest the disc's
+// middle, since one stretch of damage is least likely to cover those.
 pub fn Recognition.offer(edit self, earlier: Record, start: Size, end: Size, length: Size) {
   claim @is_recognized == old @is_recognized
 
-  if @is_recognized or earlier.first_distinct(start, end) is none { return }
+  if @is_recognized or telling.first_in(earlier, start, end) is none { return }
   if @spares.size == max_spares {
     is_last_nearer = (@spares[2].start - length / 2).abs() < (@spares[1].start - length / 2).abs()
     _ = @spares.remove(if is_last_nearer { 1 } else { 2 })

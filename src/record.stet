@@ -101,7 +101,7 @@ pub fn Record.is_all(self, doubt: Doubt?, from: Int, end: Int) -> Bool {
 
 // Returns the position of the first piece in `from..end` that's verified or `shifted`, and doesn't
 // repeat nearby.
-pub fn Record.first_distinct(self, from: Int, end: Int) -> Int? {
+fn Record.first_distinct(self, from: Int, end: Int) -> Int? {
   var position = max(from, @start)
   while position + anchor_samples <= min(end, @end()) {
     doubt = @doubt_at(position)

@@ -8,6 +8,7 @@ import ./ledger { Doubt, Span }
 import ./recognition { Recognition }
 import ./record { is_agreed }
 import ./recovery { Footing, Progress, Reads, Recovery, Retries, max_bridge, region_samples }
+import ./telling
 import ./window { Window, is_no_worse }
 
 // The window goes back as far as an anchor can lie, and takes in the sound around that.
@@ -90,6 +91,7 @@ pub fn SecondPass.next_second(edit self) -> Progress? {
     @recognition.offer(@window.earlier, @done, end, length)
   } else {
     @recognition.look_in(reads.readings, @window.earlier)
+    while @read_to_recognize(edit reads, end) {}
   }
 
   @take_progress(end)
@@ -139,6 +141,21 @@ fn SecondPass.reread(edit self, edit reads: Reads) {
     @recovery.resume(:exact(anchor))
     stuck = @verify(edit reads)
   }
+}
+
+// If the disc is still to be recognized, spends one of the second's reads on its telling pieces
+// before `end`. Returns false if it made none.
+fn SecondPass.read_to_recognize(edit self, edit reads: Reads, end: Int) -> Bool {
+  proved require @is_working_on(reads)
+  claim if succeeds { @is_working_on(reads) and @is_same_second(old self) }
+  claim Reader.read.calls.size == reads.attempts - old reads.attempts
+  claim reads.attempts <= old @recovery.retries + 2
+
+  if @recognition.is_recognized { return false }
+  from = telling.first_in(@window.earlier, @done, end) else return false
+  if not @recovery.read_again(edit reads, from) { return false }
+  @recognition.look_in(reads.readings.last_items(1), @window.earlier)
+  true
 }
 
 // Readies the recovery to go into this second from an exact position, if any is within reach.
@@ -224,6 +241,8 @@ fn SecondPass.shifted_footing(edit self, edit reads: Reads, is_carried: Bool) ->
   gap = try @window.best.first_where(@done, reads.end, doubt => not is_agreed(doubt))
   search = Search { record: @window.best, doubt: :shifted }
   if search.last_in(@earliest_anchor(), gap) is some(nearest) {
+    // The reads from the anchor may use up the retries, and leave out the only speech.
+    if reads.attempts == 0 { _ = @read_to_recognize(edit reads, nearest.position) }
     return :shifted(@readable_anchor(edit reads, :shifted, nearest) else nearest)
   }
 

@@ -10,7 +10,7 @@ import ./recognition { Unrecognized }
 import ./record { Record }
 import ./report
 import ./simulator { Faults, Simulator, Stretch }
-import ./sounds { any_length, any_recording, silence, sparse, speech, tone }
+import ./sounds { any_length, any_recording, hiss, silence, sparse, speech, tone }
 import ./window { Mismatch }
 
 with Fs, Disk, FileInfo, FileControl = FakeDisk.new()
@@ -210,9 +210,13 @@ test "so is one that has the same sound in another place" {
   ) fails Unrecognized {}
 }
 
-test "with no distinct sound to go by, no disc is recognized" {
-  (recording, spans) =
-    each<(List<Sample>, List<Span>)>(([], []), (silence(9000), []), (speech(9000), [span(0, 9000)]))
+test "with no telling piece to go by, no disc is recognized" {
+  (recording, spans) = each<(List<Sample>, List<Span>)>(
+    ([], []),
+    (silence(9000), []),
+    (hiss(9000, 1), []),
+    (speech(9000), [span(0, 9000)]),
+  )
   expect improved(recording, recovery_of(recording, spans)) fails Unrecognized {}
 }
 
@@ -242,6 +246,19 @@ test "shifted sound is enough to recognize a disc, and so is a short stretch amo
     speech(9000),
     improved(speech(9000), recovery_of(speech(9000), [span(0, 4001), span(4033, 9000)])),
   )
+}
+
+test "a reread second's speech is read too, if its gap lies in the quiet sound that follows" {
+  recording = silence(onset) + hiss(second + 9000, 1) + speech(100) + hiss(2 * second - 9100, 2)
+  before = recovery_of(recording, lost_spans([span(9 * second - 5000, 9 * second - 4900)]))
+
+  // Either the gap takes all the retries, or the speech needs one.
+  hole = Stretch { first: 9 * second - 5000, last: 9 * second - 4901 }
+  spoiled =
+    [10, 40, 70, 90].map(at => Mistake { attempt: 0, at: 8 * second + 9000 + at, flipped: 1 })
+  (holes, mistakes) = each<(List<Stretch>, List<Mistake>)>(([hole], []), ([], spoiled))
+  outcome = improved(recording, before, Faults { holes }, 2, mistakes)
+  expect outcome.read_counts()[8..] == [if holes.is_empty() { 3 } else { 4 }, 0, 0]
 }
 
 test "new damage in the verified sound before a span doesn't keep it from being verified" {
