@@ -372,6 +372,21 @@ test "and though both were recorded too loud" with scenarios {
   })
 }
 
+test "and though both open with the same announcement" with scenarios {
+  contents = drive.to_bytes(counting(3000) + lettering(85_200))
+  sound = contents[..4 * 3000] + "????".repeat(37_000).bytes + contents[4 * 39_900..4 * 88_100]
+  with_earlier(sound, "3000-39999 unconfirmed 0:00.068\n40000-88199 shifted 0:00.907\n", () => {
+    write_file("other", drive.to_bytes(counting(3000) + lettering(85_200, 'A')))
+    expect_refused(
+      "other out --improve earlier",
+      "{no_match}: no read holds its shifted second at sample 44100",
+    )
+
+    write_file("disc", contents)
+    _ = expect_exact(contents, "--improve earlier")
+  })
+}
+
 test "a disc that differs in a single verified sample is refused" with scenarios {
   sound = guessed_sound()[..4 * 2950] + "xxxx".bytes + guessed_sound()[4 * 2951..]
   with_earlier(sound, one_doubt, () => {
