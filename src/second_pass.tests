@@ -527,3 +527,28 @@ test "sparse sound never passes one disc for another, nor hides the right one's 
   expect improved(other, recovered, faults, 1) fails _
   expect_honest(recording, improved(recording, recovered, faults, 1))
 }
+
+// An announcement that's verified, a gap, and then `shifted` sound to the end.
+fn shifted_after_opening(recording: [Sample], late: Int) -> Outcome {
+  recovery_of(recording, [span(3000, 9000), span(9000, recording.size, :shifted)], late)
+}
+
+// The speech is put where it's hardest to find: at a second's edge, so that its true place may be
+// in another, which may be the last and very short. The rest is quiet, and is the same on both
+// discs.
+test "shifted speech is replaced only from a disc that has it, however far off it was" {
+  set_time_limit(120s)
+  var rng = random.new(u64(each(0..60)))
+  late = rng.between(-588, 588)
+  spoken = if rng.below(2) == 0 { rng.between(32, 100) } else { rng.between(100, 3000) }
+  edge = rng.between(2, 3) * second
+  shifted_start = if rng.below(2) == 0 { edge } else { edge - spoken }
+  before = speech(5000) + hiss(shifted_start - late - 5000, 1)
+  after = hiss(max(late, 0) + [0, 20, 5000, second][rng.below(4)], 2)
+  recording = before + speech(spoken, 2) + after
+
+  recovered = shifted_after_opening(recording, late)
+  faults = drive_faults(seed: rng.next())
+  expect_perfect(recording, improved(recording, recovered, faults))
+  expect improved(before + speech(spoken, 3) + after, recovered, faults) fails _
+}
