@@ -36,6 +36,8 @@ None.
     not read as well again. The run exits with 2, and says so.
 19. The right disc is accepted where EARLIER's speech can be read again, within rules 5 and 12,
     however quiet or clipped its other sound is.
+20. Where a pass would verify the whole of a second that EARLIER has wholly `shifted`, with telling
+    pieces, its reads must hold one of those within 588 samples of its place, or it saves nothing.
 
 ## Other rules
 - A region is one second. Its reads reach back to the last anchor, so a silent or damaged second is
@@ -83,6 +85,8 @@ None.
 - Until the disc is recognized, a reread second's spare retries go to its telling pieces.
 - To recognize the disc, a read is searched for EARLIER's first telling piece, then for the first
   after that one's end, and so on. So it can take 63 readable samples in a row.
+- For rule 20, the disc's last second counts however short it is. A piece may be found where a read
+  was asked to land or in its true place, and by the reads for the second before or after.
 - A disc that's refused only once it has been read leaves FOLDER behind, empty.
 - A pipe or a device, even /dev/null, is refused as a FILE that can't be written.
 - FILE may lie in a folder above FOLDER that the run makes, if both paths spell that folder alike.

@@ -10,6 +10,7 @@ import ./fresh { MemoryTooLarge }
 import ./listening_copy { ListeningCopy, WavNotSaved, WavRefused }
 import ./recognition { Unrecognized }
 import ./recovery { Progress, Recovery, Retries }
+import ./replacement { OtherSound }
 import ./report { Tally }
 import ./second_pass { SecondPass }
 import ./simulator { Faults, Jitter, Rate, Simulator, Stretch }
@@ -238,6 +239,10 @@ fn main() -> u8 {
       OtherLength(_) => io.report(2, "reread: {no_match}: their lengths differ")
       Mismatch(mismatch) => io.report(2, "reread: {no_match} at sample {mismatch.position}")
       Unrecognized(_) => io.report(2, "reread: {no_match}: no read holds a telling piece of it")
+      OtherSound(second) => io.report(
+        2,
+        "reread: {no_match}: no read holds its shifted second at sample {second.start}",
+      )
       WavRefused(wav) => io.report(2, "reread: can't save a WAV: {wav.obstacle}")
       WavNotSaved(wav) =>
         io.report(2, "reread: the recovery was saved, but not its WAV: {wav.obstacle}")

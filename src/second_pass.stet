@@ -8,6 +8,7 @@ import ./ledger { Doubt, Span }
 import ./recognition { Recognition }
 import ./record { is_agreed }
 import ./recovery { Footing, Progress, Reads, Recovery, Retries, max_bridge, region_samples }
+import ./replacement { OtherSound }
 import ./telling
 import ./window { Window, is_no_worse }
 
@@ -26,6 +27,7 @@ pub type SecondPass {
   pub readonly done: Size = 0,  // How many samples have been handed on.
   spans: List<Span> = [],       // Between seconds, this has only a span that may yet grow.
   pub readonly newly_verified: Size = 0,
+  is_last_unsupported: Bool = false,  // The last second's `shifted` sound has yet to be found.
 }
   claim every span in @spans { span.start < span.end }
 
@@ -63,6 +65,20 @@ pub fn SecondPass.next_second(edit self) -> Progress? {
 
   claim if succeeds and result is not none { @window.best.sound.size <= 8 * 44_100 }
 
+  // No `shifted` second is replaced without its sound being found, by the end of the next one.
+  claim if succeeds and result is not none {
+    (@is_last_unsupported and @done < @earlier.length)
+      or replacement.is_unsupported(window: @window, start: old @done, end: @done) returned false
+  }
+
+  claim if succeeds and result is not none and old @is_last_unsupported {
+    replacement.is_unsupported(
+      window: @window,
+      start: old @done - 44_100,
+      end: old @done,
+    ) returned false
+  }
+
   // A second with no doubts gets no read, and any other gets no more than in a first pass.
   claim never uses Drive except [Reader.read]
   claim never uses Window.verify except [SecondPass.verify]
@@ -94,7 +110,19 @@ pub fn SecondPass.next_second(edit self) -> Progress? {
     while @read_to_recognize(edit reads, end) {}
   }
 
+  @check_replacements(reads)
   @take_progress(end)
+}
+
+// A second's sound may truly lie just inside the next, so that one's reads get their turn too.
+fn SecondPass.check_replacements(edit self, reads: Reads) {
+  last = @done - region_samples
+  if @is_last_unsupported and replacement.is_unsupported(@window, reads.readings, last, @done) {
+    fail OtherSound { start: last }
+  }
+
+  @is_last_unsupported = replacement.is_unsupported(@window, reads.readings, @done, reads.end)
+  if @is_last_unsupported and reads.end == @earlier.length { fail OtherSound { start: @done } }
 }
 
 fn SecondPass.take_progress(edit self, end: Size) -> Progress {

@@ -8,6 +8,7 @@ import ./drive { Drive, Sample }
 import ./ledger { Doubt }
 import ./recognition { Unrecognized }
 import ./record { Record }
+import ./replacement { OtherSound }
 import ./report
 import ./simulator { Faults, Simulator, Stretch }
 import ./sounds { any_length, any_recording, hiss, silence, sparse, speech, tone }
@@ -185,14 +186,15 @@ test "a verified sample that differs is refused only in a second that's reread" 
 
 test "another disc is refused, even if it has the same silence or tone" {
   shared = if each(true, false) { silence(2 * second) } else { tone(2 * second, 441) }
-  spans = each<List<Span>>(
-    [],
-    [span(500, 600)],
-    [span(6 * second, 6 * second + 100)],
-    [span(second, 2 * second + 100, :unanchored), span(2 * second + 100, 7 * second, :shifted)],
-  )
+  spans = each<List<Span>>([], [span(500, 600)], [span(6 * second, 6 * second + 100)])
   (recording, other) = (shared + speech(5 * second), shared + speech(5 * second, 2))
   expect improved(other, recovery_of(recording, spans), retries: 2) fails Unrecognized {}
+
+  // Where a `shifted` second would be replaced, that's found out sooner.
+  lost = [span(second, 2 * second + 100, :unanchored), span(2 * second + 100, 7 * second, :shifted)]
+  expect improved(other, recovery_of(recording, lost), retries: 2) fails OtherSound {
+    start: 3 * second,
+  }
 
   // Where the disc's start is within reach, the reads line up by that, and contradict it.
   expect improved(
@@ -550,5 +552,48 @@ test "shifted speech is replaced only from a disc that has it, however far off i
   recovered = shifted_after_opening(recording, late)
   faults = drive_faults(seed: rng.next())
   expect_perfect(recording, improved(recording, recovered, faults))
-  expect improved(before + speech(spoken, 3) + after, recovered, faults) fails _
+  expect improved(before + speech(spoken, 3) + after, recovered, faults) fails OtherSound {
+    start: shifted_start / second * second,
+  }
+}
+
+test "a shifted second has to be found within 588 samples" {
+  recording = speech(3 * second)
+  late = each(-589, -588, 588, 589)
+  before = shifted_after_opening(recording, late)
+  if late.abs() <= 588 {
+    expect_perfect(recording, improved(recording, before, Faults {}))
+  } else {
+    expect improved(recording, before, Faults {}) fails OtherSound { start: second }
+  }
+}
+
+test "one telling piece of it is enough, wherever that begins" {
+  recording = speech(second) + speech(2000, 2)
+  (at, shared) = (second + each(1, 16, 31), each(31, 32))
+  var other = speech(second) + speech(2000, 3)
+  other[at..at + shared].copy_from(recording[at..at + shared])
+  before = shifted_after_opening(recording, 0)
+  if shared == 32 {
+    expect_perfect(other, improved(other, before))
+  } else {
+    expect improved(other, before) fails OtherSound { start: second }
+  }
+}
+
+test "it may be hum, or run on past the end of the disc" {
+  (recording, late) = each(
+    (speech(second - 2000) + tone(second + 2500, 735) + speech(3000, 2), 250),
+    (speech(second + 120), -100),
+  )
+  expect_perfect(recording, improved(recording, shifted_after_opening(recording, late)))
+}
+
+test "its only speech may lie in the next second, and take that one's retries to read" {
+  recording = speech(5000) + hiss(2 * second - 5000, 1) + speech(9000, 2)
+  before = shifted_after_opening(recording, -40)
+  mistakes = [0, 1].map(attempt => Mistake { attempt, at: 2 * second + 10, flipped: 1 << attempt })
+  outcome = improved(recording, before, Faults {}, 16, mistakes)
+  expect_perfect(recording, outcome)
+  expect outcome.reads[1].size == 2
 }

@@ -1,0 +1,63 @@
+// Checks that the sound which replaces a `shifted` second is the same sound, in its true place.
+// Where two discs open alike, nothing else may tell them apart.
+import ./anchor { anchor_samples, find_near, search_radius }
+import ./drive { Sample }
+import ./fresh { Reading }
+import ./record { Record }
+import ./telling
+import ./window { Window }
+
+// No read held a telling piece of the `shifted` second that begins at `start`.
+pub data OtherSound { start: Size }
+
+// Whether `start..end` was all `shifted`, with telling pieces, and is now all verified, though none
+// of those has been found. Reads for the second before may be all that held one, so they're looked
+// for in the improved sound too.
+pub fn is_unsupported(window: Window, readings: [Reading], start: Size, end: Size) -> Bool {
+  claim if result { is_replaced(window, start, end) }
+  claim if is_replaced(window, start, end) and not result {
+    any position in start..=end - 32 {
+      telling.is_held(window.earlier, position, with_lead_out(window.best.sound), window.best.start)
+        or any reading in readings {
+          telling.is_held(window.earlier, position, reading.samples, reading.asked_start)
+        }
+    }
+  }
+
+  if not is_replaced(window, start, end) { return false }
+  improved = with_lead_out(window.best.sound)
+  var next: Int = start
+  while telling.first_in(window.earlier, next, end) is some(position) {
+    invariant next >= start
+
+    if holds(window.earlier, position, improved, window.best.start)
+        or readings.any(
+          reading => holds(window.earlier, position, reading.samples, reading.asked_start)
+        ) {
+      return false
+    }
+
+    next = position + 1
+  }
+
+  true
+}
+
+fn is_replaced(window: Window, start: Size, end: Size) -> Bool {
+  window.earlier.is_all(:shifted, start, end)
+    and window.best.is_all(none, start, end)
+    and telling.first_in(window.earlier, start, end) is not none
+}
+
+// Sound that came early may have run on into the silence that follows the disc's last sample.
+fn with_lead_out(sound: [Sample]) -> List<Sample> { sound + List.filled(anchor_samples, u32(0)) }
+
+// Twice will do, since hum that's distinct around its old place may not be around its true one.
+fn holds(earlier: Record, position: Int, sound: [Sample], start: Int) -> Bool {
+  claim if result and telling.is_at(earlier, position) {
+    telling.is_held(earlier, position, sound, start)
+  }
+
+  piece = earlier.between(position, position + anchor_samples)
+  find_near(piece, sound, position - start, search_radius) is not :nowhere
+}
