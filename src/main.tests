@@ -417,6 +417,18 @@ test "a recovery that lacks its sound or its list is refused, and left as it is"
   })
 }
 
+test "a recovery isn't taken for its own disc, though a copy of its sound is" with scenarios {
+  with_earlier(guessed_sound(), one_doubt, () => {
+    expect run_command(
+      "{each("./", "earlier/../", "/here/")}earlier/sound.raw out --improve earlier"
+    ) == refusal("the disc is the earlier recovery's own sound")
+    expect not main_host().edit_disk(disk => disk.is_folder("out"))
+
+    write_file("disc", guessed_sound())
+    _ = expect_exact(guessed_sound(), "--improve earlier")
+  })
+}
+
 test "a recovery isn't improved in place" with scenarios {
   with_earlier(guessed_sound(), one_doubt, () => {
     expect_refused("disc earlier --improve earlier", "the recovery would overwrite the earlier one")

@@ -66,3 +66,17 @@ code=0
 test "$code" = 2
 cmp holed/sound.raw salvaged/sound.raw
 cmp holed/doubts.txt salvaged/doubts.txt
+
+# No link passes an earlier recovery's sound off as its disc, whichever way it points.
+ln -s holed/sound.raw soft.raw
+ln holed/sound.raw hard.raw
+mkdir pointing
+ln -s ../disc.raw pointing/sound.raw
+cp holed/doubts.txt pointing
+for pair in soft.raw:holed hard.raw:holed disc.raw:pointing pointing/sound.raw:pointing; do
+  code=0
+  "$PROGRAM" "${pair%:*}" own --improve "${pair#*:}" 2> message || code=$?
+  test "$code" = 2
+  grep -qw own message
+  test ! -e own
+done
