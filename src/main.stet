@@ -93,6 +93,11 @@ fn recover(options: Options) -> Tally {
   claim before save_recovery(_, _, _) { options.wav is none or listening_copy.plan returned _ }
   claim before listening_copy.plan(_, _, _, protected) { protected.has(options.disc.path()) }
 
+  // A recovery's guesses read the same every time, so as a disc it would verify them all.
+  claim before earlier.open(sound, _, _) {
+    io.is_same_file(options.disc.path(), sound) returned false
+  }
+
   folder = options.folder.path()
   outputs = Outputs {
     sound: "{folder}/sound.raw",
