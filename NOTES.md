@@ -38,6 +38,7 @@ None.
     however quiet or clipped its other sound is.
 20. Where a pass would verify the whole of a second that EARLIER has wholly `shifted`, with telling
     pieces, its reads must hold one of those within 588 samples of its place, or it saves nothing.
+21. DISC is refused, before it's read, if it's EARLIER's own sound by any path or link.
 
 ## Other rules
 - A region is one second. Its reads reach back to the last anchor, so a silent or damaged second is

@@ -59,6 +59,7 @@ table Refusal        | message: LogLine {
   already_listed     | "that folder already holds a list of doubts"
   would_harm_disc    | "the recovery would overwrite the disc"
   would_harm_earlier | "the recovery would overwrite the earlier one"
+  own_sound          | "the disc is the earlier recovery's own sound"
 }
 
 const no_match: LogLine = "the disc doesn't match the earlier recovery"
@@ -109,6 +110,7 @@ fn recover(options: Options) -> Tally {
   var previous: Earlier? = none, earlier_files = List<Path>()
   if options.improve is some(given) {
     earlier_files = ["{given.path()}/sound.raw", "{given.path()}/doubts.txt"]
+    if io.is_same_file(options.disc.path(), earlier_files[0]) { fail Refusal.own_sound }
     previous = earlier.open(earlier_files[0], earlier_files[1], Drive.length())
   }
 

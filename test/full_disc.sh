@@ -17,7 +17,7 @@ test ! -s out/doubts.txt
 # A second pass over it, with a doubt in every tenth second, reads only those.
 rm -rf out listen.wav
 mkdir earlier
-ln disc.raw earlier/sound.raw
+cp disc.raw earlier/sound.raw
 awk 'BEGIN { for (at = 1000; at < 211680000; at += 441000) print at "-" at + 99, "unconfirmed 0:00.000" }' \
   > earlier/doubts.txt
 "$PROGRAM" disc.raw out --improve earlier --drops 0 --errors 0 > summary
