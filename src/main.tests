@@ -185,6 +185,17 @@ test "the disc is never overwritten" with scenarios {
   })
 }
 
+test "nor is a stopped run's hidden sound, which can be recovered into another folder"
+    with scenarios {
+  path = "out/.sound.unfinished.6853e9481bda085b.saving~"
+  scenarios.run(main, autostart: false, files: [(path, counting_disc())], () => {
+    expect_refused("{path} out", "the recovery would overwrite the disc")
+    expect run_command("{path} rescued")
+      == CommandResult { stdout: summary_of("2, in 0:03.762", "6000 of 6000") }
+    expect read_file_bytes("rescued/sound.raw") == counting_disc()
+  })
+}
+
 test "nor is a disc that has the name of the sound" with scenarios {
   scenarios.run(main, autostart: false, files: [("out/sound.raw", "abcd")], () => {
     expect run_command("out/sound.raw out") == refusal("that folder already holds a recovery")
