@@ -1,5 +1,6 @@
 // These tests run the real main on a simulated machine.
 import codec
+import file_details
 import server/scenarios {
   CommandResult, check_all_or_nothing, check_concurrent, main_host, read_file, read_file_bytes,
   run_command, write_file,
@@ -682,4 +683,73 @@ test "of two runs at once, one's WAV is left whole" with scenarios {
       "disc {folder} --memory 1 --hole 0-0 --wav {file}",
     ),
   )
+}
+
+// The name of the file that a save leaves if it's stopped, as the library itself chooses it.
+fn hidden_name(name: Str) -> Text {
+  with Fs, Disk, FileInfo, FileControl = FakeDisk.new() {
+    var names = List<Text>()
+    io.save_with("./{name}", _ => { names = io.list_names(".") })
+    [hidden] = names else panic("a save makes one file: {names}")
+    hidden
+  }
+}
+
+fn make_link(target: Str, at: Str) {
+  main_host().edit_disk(disk => {
+    with Fs, Disk, FileInfo, FileControl = edit disk {
+      file_details.make_symlink(system.any_path(target), system.any_path(at))
+    }
+  })
+}
+
+// Whatever a run saves, and wherever that leads, each of its inputs is put in the way in turn.
+test "no save clears away the disc or an earlier recovery's file" with scenarios {
+  long = "x" + "é".repeat(120)
+  (options, folder, name) = each<(Text, Text, Text)>(
+    ("earlier/out", "earlier/out", "sound.unfinished"),
+    ("earlier/out", "earlier/out", "doubts.txt"),
+    ("earlier/new/../out", "earlier/out", "sound.unfinished"),
+    ("out --wav earlier/listen.wav", "earlier", "listen.wav"),
+    ("out --wav earlier/{long}", "earlier", long),
+    ("out --wav link.wav", "earlier", "linked.wav"),
+    ("new/../earlier/out --wav new/../earlier/listen.wav", "earlier", "listen.wav"),
+  )
+  hidden = "{folder}/{hidden_name(name)}"
+  victim = each("disc", "earlier/sound.raw", "earlier/doubts.txt")
+  scenarios.run(main, autostart: false, () => {
+    for (path, contents) in [
+      ("disc", counting_disc()),
+      ("earlier/sound.raw", guessed_sound()),
+      ("earlier/doubts.txt", copy one_doubt.bytes),
+    ] {
+      write_file(if path == victim { hidden } else { path }, contents)
+    }
+
+    make_link("/here/{hidden}", victim)
+    make_link("earlier/linked.wav", "link.wav")
+    before = main_host().edit_disk(disk => disk.files)
+    harmed = if victim == "disc" { "the disc" } else { "the earlier one" }
+    expect run_command("disc {options} --improve earlier")
+      == refusal("the recovery would overwrite {harmed}")
+    expect main_host().edit_disk(disk => disk.files) == before
+  })
+}
+
+test "a hidden file that no save would clear is a disc like any other" with scenarios {
+  (folder, name, options) = each(
+    ("out", "listen.wav", ""),
+    ("out", "sound.raw", ""),
+    ("old", "sound.unfinished", "--wav old/listen.wav"),
+    ("old", "listen.wav", "--wav listen.wav"),
+    ("old", "listen.wav", "--wav out/listen.wav"),
+    ("old", "listen.wav", "--wav old/listen.wav.new"),
+    ("old", "listen.wav", "--wav old/listen"),
+  )
+  path = "{folder}/{hidden_name(name)}"
+  scenarios.run(main, autostart: false, files: [(path, "abcd")], () => {
+    result = run_command("{path} out {options}")
+    expect result.exit_code == 0 and result.stderr == ""
+    expect read_file(path) == "abcd"
+  })
 }
