@@ -10,7 +10,8 @@ None.
 4. Every sample that isn't verified is listed, at its exact position, and no other sample is.
 5. No region of an aging disc is retried more often than was allowed.
 6. Only a small window of the recording is held at once, however long it or EARLIER's list is.
-7. Neither the disc nor an earlier recovery is ever changed, however a run ends.
+7. Neither the disc nor an earlier recovery is ever changed or removed, whatever their names and
+   however a run ends.
 8. Two reads alone never carry the position across a pause: 332 samples or more, in the reads, of
    silence or of sound that repeats every 256 samples or fewer. That's what a drop can leave of 588.
 9. Two reads alone never verify a sample that two other lined-up reads contradict. Those are the
@@ -93,4 +94,6 @@ None.
 - FILE may lie in a folder above FOLDER that the run makes, if both paths spell that folder alike.
 - If FILE is a link, the file that it leads to is replaced. A link in FOLDER can't lead out of it.
 - A run that's stopped may leave a hidden `.saving~` file beside FILE. The next save removes it.
+- An input is taken for such a file, in FOLDER or beside FILE, by its place and the name that it's
+  called after. Its case and its 16 digits aren't compared.
 - Runs that save to one FILE don't take turns. The last to finish wins.

@@ -2,6 +2,7 @@
 import cli
 import file_changes
 import io
+import ./inputs { Inputs }
 import ./wav
 
 // `protected` has the files that the run reads or makes, whether or not they exist yet.
@@ -29,6 +30,7 @@ pub fn plan(
   folder: Path,
   length: Size,
   take protected: List<Path>,
+  inputs: Inputs,
 ) -> ListeningCopy {
   claim if succeeds {
     result.path == file.path() and result.length == length and result.protected == old protected
@@ -39,6 +41,7 @@ pub fn plan(
   {
     if io.is_within(folder, path) { fail io.error(path, :is_folder) }
     if would_harm(path, protected) { fail WavRefused { obstacle: :protected } }
+    inputs.check_save(path)
     rehearse_save(path) catch io.Error(error) {
       if not (error.reason is :missing and makes_room_for(folder, file)) { fail error }
     }

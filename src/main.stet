@@ -7,6 +7,7 @@ import ./disc { DiscError }
 import ./drive { Drive, DriveError }
 import ./earlier { BadLine, Earlier, OtherLength }
 import ./fresh { MemoryTooLarge }
+import ./inputs { InputAtRisk, Inputs }
 import ./listening_copy { ListeningCopy, WavNotSaved, WavRefused }
 import ./recognition { Unrecognized }
 import ./recovery { Progress, Recovery, Retries }
@@ -14,6 +15,7 @@ import ./replacement { OtherSound }
 import ./report { Tally }
 import ./second_pass { SecondPass }
 import ./simulator { Faults, Jitter, Rate, Simulator, Stretch }
+import ./wav
 import ./window { Mismatch }
 
 // Recovers the sound on DISC, a file of raw CD audio, through a simulated drive. Saves it as
@@ -54,12 +56,10 @@ fn Options.faults(self) -> Faults {
   }
 }
 
-table Refusal        | message: LogLine {
-  already_recovered  | "that folder already holds a recovery"
-  already_listed     | "that folder already holds a list of doubts"
-  would_harm_disc    | "the recovery would overwrite the disc"
-  would_harm_earlier | "the recovery would overwrite the earlier one"
-  own_sound          | "the disc is the earlier recovery's own sound"
+table Refusal       | message: LogLine {
+  already_recovered | "that folder already holds a recovery"
+  already_listed    | "that folder already holds a list of doubts"
+  own_sound         | "the disc is the earlier recovery's own sound"
 }
 
 const no_match: LogLine = "the disc doesn't match the earlier recovery"
@@ -92,7 +92,16 @@ fn recover(options: Options) -> Tally {
   claim if succeeds and options.wav is not none { ListeningCopy.save returned _ }
   claim if options.wav is none { ListeningCopy.save never called }
   claim before save_recovery(_, _, _) { options.wav is none or listening_copy.plan returned _ }
-  claim before listening_copy.plan(_, _, _, protected) { protected.has(options.disc.path()) }
+  claim before listening_copy.plan(_, _, _, protected, _) { protected.has(options.disc.path()) }
+
+  // No save is begun, even as a rehearsal, until it's known not to clear away an input.
+  claim before io.save_with(path, _, _) { Inputs.check_save(saved: path) returned _ }
+  claim before listening_copy.rehearse_save(path) { Inputs.check_save(saved: path) returned _ }
+  claim before wav.save(path, _, _) { Inputs.check_save(saved: path) returned _ }
+  claim before Inputs.check_save(spared, _) {
+    spared.disc == options.disc.path()
+      and every earlier.open(sound, list, _) returned _ { spared.earlier_files == [sound, list] }
+  }
 
   // A recovery's guesses read the same every time, so as a disc it would verify them all.
   claim before earlier.open(sound, _, _) {
@@ -114,10 +123,14 @@ fn recover(options: Options) -> Tally {
     previous = earlier.open(earlier_files[0], earlier_files[1], Drive.length())
   }
 
+  inputs = Inputs { disc: options.disc.path(), earlier_files }
+  inputs.check_save(outputs.doubts)
+  inputs.check_save(outputs.draft)
+
   var listening: ListeningCopy? = none
   if options.wav is some(file) {
     protected = [options.disc.path(), outputs.sound, outputs.doubts, outputs.draft] + earlier_files
-    listening = listening_copy.plan(file, folder, Drive.length(), protected)
+    listening = listening_copy.plan(file, folder, Drive.length(), protected, inputs)
   }
 
   io.make_folders(folder)
@@ -140,13 +153,13 @@ fn discard_unfinished(disc_path: Path, earlier_files: [Path], outputs: Outputs) 
   }
 
   if io.is_same_file(disc_path, outputs.doubts) or io.is_same_file(disc_path, outputs.draft) {
-    fail Refusal.would_harm_disc
+    fail InputAtRisk.disc
   }
 
   // Links can give an earlier recovery's files these names too.
   for file in earlier_files {
     if io.is_same_file(file, outputs.doubts) or io.is_same_file(file, outputs.draft) {
-      fail Refusal.would_harm_earlier
+      fail InputAtRisk.earlier
     }
   }
 
@@ -240,6 +253,7 @@ fn main() -> u8 {
   tally = run(options) catch e {
     return match e {
       Refusal(refusal) => io.report(2, "reread: {refusal.message}")
+      InputAtRisk(input) => io.report(2, "reread: {input.message}")
       MemoryTooLarge(_) => io.report(2, "reread: the drive's memory is too large to empty")
       BadLine(line) =>
         io.report(2, "reread: line {line.number} of the earlier list {line.fault.message}")

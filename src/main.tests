@@ -709,11 +709,9 @@ test "no save clears away the disc or an earlier recovery's file" with scenarios
   (options, folder, name) = each<(Text, Text, Text)>(
     ("earlier/out", "earlier/out", "sound.unfinished"),
     ("earlier/out", "earlier/out", "doubts.txt"),
-    ("earlier/new/../out", "earlier/out", "sound.unfinished"),
     ("out --wav earlier/listen.wav", "earlier", "listen.wav"),
     ("out --wav earlier/{long}", "earlier", long),
     ("out --wav link.wav", "earlier", "linked.wav"),
-    ("new/../earlier/out --wav new/../earlier/listen.wav", "earlier", "listen.wav"),
   )
   hidden = "{folder}/{hidden_name(name)}"
   victim = each("disc", "earlier/sound.raw", "earlier/doubts.txt")

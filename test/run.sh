@@ -80,3 +80,28 @@ for pair in soft.raw:holed hard.raw:holed disc.raw:pointing pointing/sound.raw:p
   grep -qw own message
   test ! -e own
 done
+
+# A disc with the name of a stopped save's hidden file is refused, and kept.
+mkdir stopped
+for name in sound.unfinished.6853e9481bda085b l.wav.0f1d05aa76e14817; do
+  cp disc.raw "stopped/.$name.saving~"
+  "$PROGRAM" "stopped/.$name.saving~" "rescued-$name" --wav l.wav
+done
+
+ln -s stopped/l.wav link.wav
+for arguments in \
+  "stopped/.sound.unfinished.6853e9481bda085b.saving~ stopped" \
+  "stopped/.l.wav.0f1d05aa76e14817.saving~ out --wav stopped/l.wav" \
+  "stopped/.l.wav.0f1d05aa76e14817.saving~ out --wav link.wav"
+do
+  code=0
+  "$PROGRAM" $arguments 2> message || code=$?
+  test "$code" = 2
+  test "$(cat message)" = "reread: the recovery would overwrite the disc"
+  cmp disc.raw "${arguments%% *}"
+done
+
+# A disc that has no name left can still be read.
+cp disc.raw gone.raw
+{ rm gone.raw; "$PROGRAM" /dev/stdin nameless; } < gone.raw
+cmp disc.raw nameless/sound.raw
