@@ -25,3 +25,17 @@ cmp disc.raw out/sound.raw
 test ! -s out/doubts.txt
 grep -q '^reads: 960,' summary
 grep -qx 'newly verified: 48000' summary
+
+# One scratch from the center to the rim, which crosses the track at every turn, takes no longer
+# than one that covers it all. Processor time is compared, since other scripts run alongside.
+rm -rf out earlier
+time_taken() {
+  rm -rf out
+  ("$PROGRAM" disc.raw out "$@" > summary; times) | awk -F '[ms]' 'NR == 2 { print int(1000 * (60 * $1 + $2)) }'
+  cmp disc.raw out/sound.raw
+}
+
+whole=$(time_taken --scratch 5000-211679999)
+radial=$(time_taken $(seq 5000 10000 211679999 | awk '{ print "--scratch=" $1 "-" $1 + 100 }'))
+echo "one scratch: $whole ms, and 21,168: $radial ms"
+test "$radial" -le "$whole"
