@@ -1,5 +1,6 @@
 import system { FakeDisk }
-import ./bench { drive_with }
+import tasks
+import ./bench { any_damage, drive_with }
 
 with Fs, Disk, FileInfo, FileControl = FakeDisk.new()
 
@@ -78,4 +79,41 @@ test "the memory is quick, and forgets the sector that was used longest ago" {
     expect time_to_read(0, 1) < 1ms
     expect time_to_read(1, 1) > 13ms
   }
+}
+
+// Each sector here meets at most two stretches. Going through them all would take minutes.
+test "the time for a sector doesn't depend on damage that's elsewhere" {
+  var rng = random.new(1)
+  var damage = List.filled_by(100_000, at => Stretch { first: 600 * at, last: 600 * at + 5 })
+  match each(0..3) {
+    0 => damage.reverse()
+    1 => rng.shuffle(edit damage)
+    else => damage.push(Stretch { first: 0, last: 60_000_000 })
+  }
+
+  faults = if each(true, false) { Faults { holes: damage } } else { Faults { scratches: damage } }
+  tasks.isolated(limits: tasks.Limits { cpu: :total(10s) }, () => {
+    with Drive = drive_with([], faults) {
+      for sector in 0..100_000 by 5 { _ = drive.request(sector, 1, 1) }
+    }
+  })
+}
+
+// A seed has to go on giving the same run, so this is a checksum of what the drive has always sent.
+test "stretches that overlap, repeat or come out of order give the same answers as ever" {
+  var rng = random.new(1), checksum: u32 = 0
+  for _ in 0..100 {
+    var holes = List<Stretch>(), scratches = List<Stretch>()
+    for _ in 0..rng.below(4) { holes.extend(any_damage(edit rng, 20 * 588)) }
+    for _ in 0..rng.below(20) { scratches.extend(any_damage(edit rng, 20 * 588)) }
+    if scratches.first() is some(again) { scratches.push(again) }
+    faults = Faults { seed: rng.next(), jitter: 256, drops: 900, errors: 900, holes, scratches }
+    with Drive = drive_with(numbered(20), faults) {
+      for _ in 0..3 {
+        for sample in drive.request(rng.below(20), 8, 8) { checksum = checksum *% 31 +% sample }
+      }
+    }
+  }
+
+  expect checksum == 2_003_189_065
 }
