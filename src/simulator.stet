@@ -2,6 +2,7 @@
 // memory whenever it can. Its time is simulated too, so a run never waits for it.
 import lru { Lru }
 import random
+import ./damage { Damage }
 import ./disc { Disc }
 import ./drive { Drive, Sample, Speed, max_jitter, sector_samples, sectors_per_second }
 
@@ -48,6 +49,8 @@ pub data Faults {
 pub type Simulator {
   disc: Disc,
   faults: Faults,
+  holes: Damage,
+  scratches: Damage,
   rng: random.Rng,
   memory: Lru<Int, List<Sample>>,
   clock: Duration = 0s,
@@ -56,7 +59,8 @@ pub type Simulator {
 
 pub fn Simulator.new(take disc: Disc, take faults: Faults) -> Simulator {
   memory = Lru.new<Int, List<Sample>>(max_entries: faults.memory, max_weight: faults.memory)
-  Simulator { disc, rng: random.new(faults.seed), memory, faults }
+  (holes, scratches) = (Damage(faults.holes), Damage(faults.scratches))
+  Simulator { disc, holes, scratches, rng: random.new(faults.seed), memory, faults }
 }
 
 pub Simulator is Drive {
@@ -99,8 +103,12 @@ fn Simulator.read_sector(edit self, speed: Speed) -> List<Sample> {
   var samples = List<Sample>()
   @disc.copy_to(edit samples, @head, sector_samples + dropped)
 
-  for hole in @faults.holes { misread(edit samples, @head, hole, 100, edit @rng) }
-  for scratch in @faults.scratches { misread(edit samples, @head, scratch, 2 * speed, edit @rng) }
+  end = @head + samples.size
+  for hole in @holes.within(@head, end) { misread(edit samples, @head, hole, 100, edit @rng) }
+  for scratch in @scratches.within(@head, end) {
+    misread(edit samples, @head, scratch, 2 * speed, edit @rng)
+  }
+
   if @happens(@faults.errors) {
     first = @head + @rng.below(sector_samples - frame_samples)
     misread(edit samples, @head, Stretch { first, last: first + frame_samples - 1 }, 100, edit @rng)

@@ -94,7 +94,7 @@ test "the time for a sector doesn't depend on damage that's elsewhere" {
   faults = if each(true, false) { Faults { holes: damage } } else { Faults { scratches: damage } }
   tasks.isolated(limits: tasks.Limits { cpu: :total(10s) }, () => {
     with Drive = drive_with([], faults) {
-      for sector in 0..100_000 by 5 { _ = drive.request(sector, 1, 1) }
+      for sector in 0..100_000 by 5 { expect drive.request(sector, 1, 1).size == 588 }
     }
   })
 }
