@@ -25,7 +25,7 @@ pub fn Recognition.look_in(edit self, readings: [Reading], earlier: Record) {
     any reading in readings { holds_telling_piece(reading, earlier) }
   }
 
-  @is_recognized = @is_recognized or readings.any(reading => is_from(reading, earlier))
+  @is_recognized = @is_recognized or are_from(readings, earlier)
 }
 
 spec fn holds_telling_piece(reading: Reading, earlier: Record) -> Bool {
@@ -34,17 +34,23 @@ spec fn holds_telling_piece(reading: Reading, earlier: Record) -> Bool {
   }
 }
 
-fn is_from(reading: Reading, earlier: Record) -> Bool {
-  claim if result { holds_telling_piece(reading, earlier) }
+// Quiet sound is slow to search for a telling piece, so that's done once for all the reads.
+fn are_from(readings: [Reading], earlier: Record) -> Bool {
+  claim if result {
+    any reading in readings { holds_telling_piece(reading, earlier) }
+  }
 
-  start = reading.asked_start
-  var next: Int = start
-  while telling.first_in(earlier, next, start + reading.samples.size) is some(position) {
+  var next: Int = readings.map(reading => reading.asked_start).min() else return false
+  end = readings.map(reading => reading.asked_start + reading.samples.size).max() else return false
+  while telling.first_in(earlier, next, end) is some(position) {
     next = position + anchor_samples
     piece = earlier.between(position, next)
-    if find_near(piece, reading.samples, position - start, search_radius) is :once(_) {
-      prove telling.is_held(earlier, position, reading.samples, start)
-      return true
+    for reading in readings {
+      expected = position - reading.asked_start
+      if find_near(piece, reading.samples, expected, search_radius) is :once(_) {
+        prove telling.is_held(earlier, position, reading.samples, reading.asked_start)
+        return true
+      }
     }
   }
 
@@ -92,7 +98,7 @@ fn is_on_disc(spare: Record, edit recovery: Recovery) -> Bool {
 
   var reads = Reads(spare.end())
   while recovery.read_again(edit reads, spare.start) {
-    if reads.readings.last() is some(reading) and is_from(reading, spare) { return true }
+    if are_from(reads.readings.last_items(1), spare) { return true }
   }
 
   false
