@@ -17,6 +17,10 @@ The folder gets `sound.raw`, in the same format and of the same length, and `dou
 code is 0 if every sample was verified, 1 if some are listed, and 2 if nothing was recovered or
 the WAV wasn't saved.
 
+A stopped run may leave hidden `.saving~` files in FOLDER or beside the WAV, which the next run there
+clears away. If one of those is the disc or a file of EARLIER, the run exits with 2 first, and says
+which. To rescue one, give another FOLDER or WAV.
+
 ## The list of doubts
 Each line gives a span's first and last samples in `sound.raw`, counted from 0, then the reason, and
 the time at which to listen: `299992-301031 unconfirmed 0:06.802`. All other samples are verified.
@@ -27,6 +31,12 @@ the time at which to listen: `299992-301031 unconfirmed 0:06.802`. All other sam
 | `unanchored` | Silence or repeating sound that went on too long to keep count. Its length is a guess. |
 | `shifted` | Reads agree on the sound, but it follows over four seconds of silence, repeating sound or holes, so it may lie a few milliseconds early or late. |
 
+Two limits follow from losing the position, and a second pass lifts neither while the cause remains:
+- After a line-up tone or a digital silence of more than about five seconds, nothing is verified. A
+  flawless interview is all `shifted`.
+- After a hole that long, a scratch that follows straight on stays all `unconfirmed`, though it could
+  be read, however many retries are allowed.
+
 ## A second pass
 After cleaning the disc, or with another drive, `reread DISC FOLDER --improve EARLIER` rereads only
 the seconds that have a listed sample in the folder EARLIER, which it never changes. FOLDER gets a
@@ -34,18 +44,34 @@ whole recovery, which can be improved in turn. The other options apply to this p
 summary gains a line such as `newly verified: 148`.
 
 - **EARLIER is taken on trust.** What it verified stays verified, even if it can't be read now, and
-  isn't checked outside the seconds that are reread. So don't edit its sound or its list.
+  isn't checked outside the seconds that are reread. So don't edit its sound or its list. If the list
+  has been cut short, the doubts that it lost are passed on as verified, and so is any damage to the
+  sound outside those seconds.
 - A listed sample is verified by this pass's reads alone. Otherwise it keeps its value and reason.
 - If the position can now be carried up to `shifted` sound, that's reread and verified in its true
   place. If not, it's kept, and damage before or within it becomes `shifted` where reads agree.
   Where two stretches don't exactly join, a seam of 32 samples or more stays listed.
 
-It exits with 2 and saves nothing if EARLIER lacks a file, if a line of its list is wrong, or if the
-disc doesn't match. That means that the lengths differ, that no read holds a telling piece that
-EARLIER has verified or `shifted` (32 distinct samples, with at least 16 different values), or that the reads would verify another value for a verified
-sample. Up to three other seconds may be read to recognize the disc, and one piece of 32 samples is
-enough. So **discs that share sound can't always be told apart**, as when two of one length open with
-the same announcement. A recovery with no telling piece matches no disc.
+It exits with 2 and saves nothing if EARLIER lacks a file, if a line of its list is wrong, if DISC is
+EARLIER's own sound by any path or link, or if the disc doesn't match.
+
+Discs are told apart by *telling* pieces: 32 samples that EARLIER has verified or `shifted`, that
+don't repeat nearby, and that have at least 16 different values. Silence, most quiet sound and
+clipped peaks have none. A disc doesn't match if:
+- The lengths differ, or the reads would verify another value for a verified sample.
+- No read holds a telling piece within 588 samples of its place. Up to three other seconds that have
+  one may be read to find out. A recovery with none matches no disc.
+- The pass would verify the whole of a second that EARLIER has wholly `shifted`, with telling pieces,
+  and no read holds one of those within 588 samples of its place.
+
+**Some wrong discs can still pass,** since one telling piece is enough:
+- One of the same length that shares some sound, such as an opening announcement, unless the reread
+  seconds give it away. They don't where EARLIER has them `unconfirmed` or `unanchored`, or where its
+  `shifted` sound has no telling piece or fills no whole second. Nor do they where damage keeps the
+  pass from verifying any such second whole. The other interview is then saved as verified, or as
+  `shifted`.
+- A separate copy of EARLIER's `sound.raw`, since a good disc can have the same bytes. Its made-up
+  samples are then called verified.
 
 ## A copy to listen to
 `--wav FILE`, in either pass, also saves the recovery as a WAV: a header of 44 bytes, and then all of
@@ -88,11 +114,14 @@ reads, and the drive's clock, which is simulated, so nothing waits.
    left and goes on (src/recovery.stet, src/ledger.stet).
 5. A second pass starts that same recovery from an anchor in the earlier sound (src/second_pass.stet,
    src/landmark.stet), and takes from it only what's an improvement (src/window.stet, src/seam.stet).
+   It checks the disc by src/telling.stet, src/recognition.stet and src/replacement.stet.
 
 A full disc of 80 minutes takes about 5 seconds and under 15 MB. Memory doesn't grow with the disc,
 but damage in a long silence can take about 1 MB for each retry that's allowed. A second pass over
 it takes from 1 second with one doubt to 12 with millions, and its memory doesn't grow with the list.
-Its WAV takes about a second more.
+Its WAV takes about a second more. Scratches or holes at a steady rate take time in proportion to the
+disc's length: 21,168 small scratches take less than one over the whole disc, and 12 MB for their
+options. Until a second pass has recognized the disc, quiet sound can add half a second a minute.
 
 ## What's proved, and what's only tested
 The numbers are those of the rules in NOTES.md. Three gaps are shared by all that follows:
@@ -160,13 +189,15 @@ The numbers are those of the rules in NOTES.md. Three gaps are shared by all tha
 - Proved: apart from the WAV, only the sound and its list are saved, and only under names that were
   found to be free. The program asks to remove only an unfinished sound and the list beside it, and
   first checks that neither is one of the files to be spared.
-- Only tested: that the files to be spared are the disc and EARLIER's, that the saved files have the
-  right names, and that two runs into one folder take turns.
-- Not covered: a save also clears away the hidden `.saving~` files of a stopped run, even one that's
-  given as the disc. And another program that makes a `doubts.txt` or `sound.unfinished` in FOLDER
-  during a run isn't noticed.
+- Proved: no save begins, even the WAV's rehearsal, until the disc and EARLIER's two files have been
+  checked against the hidden file that it clears away.
+- Only tested: that this check knows such a file, that the files to be spared from removal are the
+  disc and EARLIER's, that the saved files have the right names, and that two runs into one folder
+  take turns.
+- Not covered: another program that makes a `doubts.txt` or `sound.unfinished` in FOLDER during a run,
+  or moves an input, isn't noticed.
 
-**A second pass (10 to 12).** It confirms samples by the same code as a first, so what's proved above
+**A second pass (10 to 13, and 19 to 21).** It confirms samples by the same code as a first, so what's proved above
 of reads, anchors, pauses and contradictions holds for it too.
 - Proved: each sample keeps its value and its reason, unless it was listed and is now verified, or was
   `unconfirmed` or `unanchored` and is now `shifted`. The list has exactly the doubts that are left.
@@ -175,17 +206,23 @@ of reads, anchors, pauses and contradictions holds for it too.
 - Proved: no read is made for a second with no doubts, apart from at most three seconds that are read
   to recognize the disc. No second gets more than `retries` + 2 reads. The pass works on at most eight
   seconds of the recovery at once.
-- **It isn't proved that another disc is refused.** It's proved only that the pass doesn't end well
-  until it has taken the disc for the right one. How it decides is only tested, and so is that it
-  compares its reads with all the verified samples of a second. Two unrelated discs of one length can
-  pass for each other, if both have a fade or a near-silent moment in the same place (REVIEWS.md).
+- Proved: EARLIER isn't opened until its sound has been found not to be the disc's file.
+- Proved: the pass doesn't end well until it has recognized the disc, and a read recognizes it only by
+  holding a telling piece within 588 samples of its place. That the pieces come from EARLIER's sound,
+  and not the improved one, is only tested.
+- Proved: if a second was wholly `shifted`, is now wholly verified, and a telling piece is found in it,
+  the pass doesn't get past the next second unless a read or the improved sound has such a piece
+  within 588 samples of its place. That the search misses none is only tested, against a plain one.
+- **It isn't proved that another disc is refused,** since some aren't, or that the right one is
+  accepted. Both are tried on 100 generated pairs that have the same quiet sound and different
+  speech. That reads are compared with all the verified samples of a second is only tested too.
 - Only tested: that EARLIER's files are read rightly and a bad list is refused, that only verified
   sound lines up the reads that verify, where seams are left, that spans are in order, and the length
   of a read. So is memory, with 50,000 spans in 12 MB.
 - Only tested: that it improves what it can, and that each `shifted` span is one unbroken stretch of
   the disc. That's tried on 90 generated discs, each through three passes with changing damage.
 
-**The WAV (7, 15 and 16)**
+**The WAV (7, and 15 to 18)**
 - Proved: it's saved only if it was asked for, and only after the recovery has been, so a run that's
   refused before then doesn't save one. A run that was asked for one doesn't end well without it.
 - Proved: what's written is a header of 44 bytes with the two right sizes, and then each second as
@@ -195,6 +232,9 @@ of reads, anchors, pauses and contradictions holds for it too.
   the rest of the header, and which FILEs are refused before the disc is read.
 - Only tested: that the recovery and the summary are the same without the option, and that kills,
   power cuts and a full disk leave the old file or the whole new one.
+
+**The drive.** Only tested: that it finds the damage in each sector, in a time that doesn't depend on
+damage elsewhere, and that a seed goes on giving the same answers.
 
 Indexes and sums are checked at run time, and so is the size of the drive's answers.
 
@@ -209,6 +249,8 @@ even with exit code 0:
 - Three reads make the same mistake, as when all of them drop a lone click in silence, or lose as many
   samples over a few seconds of silence or hum. That has been seen, about once in some thousands of
   runs, at 30 to 120 drops a minute.
+- At 200 or more drops a minute, sound just after a long `unconfirmed` span has been verified hundreds
+  of samples early.
 
 In a second pass, such a mistake in a reread second makes the right disc look like another, and it's
 refused. If the mistake was EARLIER's, only a run without `--improve` gets past it.

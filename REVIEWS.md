@@ -1,4 +1,6 @@
 # Reviews
+Bugs 1 to 4 and gaps C and G have since been mended. The owner has left the other gaps as they are,
+and README.md gives each as a limit.
 
 ## 2027-01-09, at 9e39ad9
 **Tried,** all through the built program:
