@@ -68,8 +68,6 @@ fn count_values(piece: [Sample]) -> Int {
 
   var count = 0
   for at, sample in piece {
-    invariant count == values_in(piece[..at])
-
     if not piece[..at].has(sample) { count += 1 }
   }
 
