@@ -197,8 +197,8 @@ The numbers are those of the rules in NOTES.md. Three gaps are shared by all tha
 - Not covered: another program that makes a `doubts.txt` or `sound.unfinished` in FOLDER during a run,
   or moves an input, isn't noticed.
 
-**A second pass (10 to 13, and 19 to 21).** It confirms samples by the same code as a first, so what's proved above
-of reads, anchors, pauses and contradictions holds for it too.
+**A second pass (10 to 13, and 19 to 21).** It confirms samples by the same code as a first, so what's
+proved above of reads, anchors, pauses and contradictions holds for it too.
 - Proved: each sample keeps its value and its reason, unless it was listed and is now verified, or was
   `unconfirmed` or `unanchored` and is now `shifted`. The list has exactly the doubts that are left.
 - Proved: a sample is newly verified only if two of this pass's reads agreed on it. An anchor that's
