@@ -61,6 +61,45 @@ test "what a stopped run left is replaced" with scenarios {
   })
 }
 
+test "a stopped run's files are replaced even by a run that verifies nothing" with scenarios {
+  with_disc(counting_disc(), () => {
+    write_file("out/sound.unfinished", guessed_sound())
+    write_file("out/doubts.txt", one_doubt)
+    expect run_command("disc out --hole 0-5999 --retries 3") == CommandResult {
+      exit_code: 1,
+      stdout: summary_of("5, in 0:04.582", "0 of 6000", "6000, in 1 span"),
+    }
+
+    expect read_file("out/doubts.txt") == "0-5999 unconfirmed 0:00.000\n"
+    expect read_file_bytes("out/sound.raw")?.size == 24_000
+    expect read_file_bytes("out/sound.unfinished") is none
+  })
+}
+
+test "a finished recovery outlasts another run, a WAV and a second pass inside it" with scenarios {
+  with_disc(counting_disc(), () => {
+    expect expect_exact(counting_disc(), "--scratch 1000-4999 --memory 40").lines() == [
+      "drive memory: 40 sectors",
+      "reads: 9, in 0:02.916 of the drive's time",
+      "verified: 6000 of 6000 samples",
+      "doubtful: 0, in 0 spans",
+    ]
+
+    expect run_command("disc out --hole 0-5999") == refusal("that folder already holds a recovery")
+    expect run_command("disc again --wav out/sound.raw")
+      == refusal("can't save a WAV: {would_overwrite}")
+    expect not main_host().edit_disk(disk => disk.is_folder("again"))
+    expect run_command("disc out/next --improve out") == CommandResult {
+      stdout: summary_of("1, in 0:03.569", "6000 of 6000") + "newly verified: 0\n",
+    }
+
+    for folder in ["out", "out/next"] {
+      expect read_file_bytes("{folder}/sound.raw") == counting_disc()
+      expect read_file("{folder}/doubts.txt") == ""
+    }
+  })
+}
+
 test "what isn't a disc is refused" with scenarios {
   with_disc("abcde", () => {
     expect run_command("disc out") == refusal("the disc's size isn't a multiple of 4 bytes")
@@ -206,9 +245,10 @@ test "nor is a disc that has the name of the sound" with scenarios {
 
 test "a drive that can't be made to read afresh recovers nothing" with scenarios {
   with_disc("abcd", () => {
-    expect run_command("disc out --memory 7000")
-      == refusal("the drive's memory is too large to empty")
-    expect read_file_bytes("out/sound.raw") is none
+    expect_refused(
+      "disc out --memory {each(6676, 7000)}",
+      "the drive's memory is too large to empty",
+    )
   })
 }
 
