@@ -9,52 +9,15 @@ import ./earlier { BadLine, Earlier, OtherLength }
 import ./fresh { MemoryTooLarge }
 import ./inputs { InputAtRisk, Inputs }
 import ./listening_copy { ListeningCopy, WavNotSaved, WavRefused }
+import ./options { Options }
+import ./passes
 import ./recognition { Unrecognized }
-import ./recovery { Progress, Recovery, Retries }
+import ./recovery { Retries }
 import ./replacement { OtherSound }
 import ./report { Tally }
-import ./second_pass { SecondPass }
-import ./simulator { Faults, Jitter, Rate, Simulator, Stretch }
+import ./simulator { Simulator }
 import ./wav
 import ./window { Mismatch }
-
-// Recovers the sound on DISC, a file of raw CD audio, through a simulated drive. Saves it as
-// FOLDER/sound.raw, and lists every sample that isn't verified in FOLDER/doubts.txt.
-data Options {
-  disc: cli.File,
-  folder: cli.File,
-  improve: cli.File?,        // build on the recovery in this folder, and reread only its doubts
-  wav: cli.File?,            // also save the sound as a WAV, replacing any file that's there
-  retries: Retries = 16,     // extra reads allowed for each second of sound
-  memory: Size = 256,        // sectors that the drive remembers
-  jitter: Jitter = 100,      // samples by which a read may land off position
-  drops: Rate = 3,           // times a minute that the drive drops samples
-  errors: Rate = 3,          // hidden errors in a minute
-  scratches: List<Stretch>,  // samples that are hard to read unless slowly
-  holes: List<Stretch>,      // samples that can't be read at all
-  seed: u64 = 0,             // chooses where the drive's faults fall
-}
-
-Options is cli.Cli {
-  disc as "DISC",
-  folder as "FOLDER",
-  improve as "--improve EARLIER",
-  wav as "--wav FILE",
-  scratches as "--scratch FIRST-LAST",
-  holes as "--hole FIRST-LAST"
-}
-
-fn Options.faults(self) -> Faults {
-  Faults {
-    seed: @seed,
-    memory: @memory,
-    jitter: @jitter,
-    drops: @drops,
-    errors: @errors,
-    scratches: @scratches,
-    holes: @holes,
-  }
-}
 
 table Refusal       | message: LogLine {
   already_recovered | "that folder already holds a recovery"
@@ -186,62 +149,15 @@ fn save_recovery(outputs: Outputs, retries: Retries, take previous: Earlier? = n
   var tally = Tally(), summary = ""
   io.save_with(outputs.doubts, add_doubt => io.save_with(outputs.draft, add_sound => {
     (tally, summary) = if previous.take() is some(recovered) {
-      improve(recovered, retries, add_sound, add_doubt)
+      passes.improve(recovered, retries, add_sound, add_doubt)
     } else {
-      extract(retries, add_sound, add_doubt)
+      passes.extract(retries, add_sound, add_doubt)
     }
   }))
 
   io.rename_new(outputs.draft, outputs.sound)
   Console.print(summary)
   tally
-}
-
-// Recovers the whole disc, and returns its tally and the summary to print.
-fn extract(
-  retries: Retries,
-  add_sound: fn([u8]) fails io.Error,
-  add_doubt: fn([u8]) fails io.Error,
-) -> (Tally, Text) {
-  claim if succeeds {
-    any Drive.length() returned length { result.0.samples == length }
-  }
-
-  var recovery = Recovery.start(retries), tally = Tally()
-  while recovery.next_region() is some(progress) {
-    invariant tally.samples == recovery.ledger.taken_sound.size
-
-    write(progress, add_sound, add_doubt)
-    tally.add(progress)
-  }
-
-  (tally, report.summary(tally, recovery.reader, Drive.clock()))
-}
-
-// Does the same by a second pass.
-fn improve(
-  take previous: Earlier,
-  retries: Retries,
-  add_sound: fn([u8]) fails io.Error,
-  add_doubt: fn([u8]) fails io.Error,
-) -> (Tally, Text) {
-  var pass = SecondPass.start(previous, retries), tally = Tally()
-  while pass.next_second() is some(progress) {
-    write(progress, add_sound, add_doubt)
-    tally.add(progress)
-  }
-
-  summary = report.summary(tally, pass.recovery.reader, Drive.clock())
-  (tally, "{summary}\nnewly verified: {pass.newly_verified}")
-}
-
-fn write(
-  progress: Progress,
-  add_sound: fn([u8]) fails io.Error,
-  add_doubt: fn([u8]) fails io.Error,
-) {
-  add_sound(drive.to_bytes(progress.sound))
-  for span in progress.spans { add_doubt(report.line(span)) }
 }
 
 fn run(options: Options) -> Tally {

@@ -8,6 +8,7 @@ import server/scenarios {
 import system { FakeDisk }
 import ./bench { drive_with }
 import ./drive { Sample }
+import ./simulator { Faults, Stretch }
 import ./sounds { counting, lettering, silence, speech }
 
 fn with_disc(contents: [u8], scene: fn()) {
