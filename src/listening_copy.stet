@@ -2,11 +2,10 @@
 import cli
 import file_changes
 import io
-import ./inputs { Inputs }
+import ./safeguards { Paths }
 import ./wav
 
-// `protected` has the files that the run reads or makes, whether or not they exist yet.
-pub type ListeningCopy { path: Path, length: wav.Length, protected: List<Path> }
+pub type ListeningCopy { path: Path, length: wav.Length, paths: Paths }
 
 pub type Obstacle = too_long | protected | unwritable(io.Error)
 
@@ -24,24 +23,18 @@ pub Obstacle is Shown {
 pub data WavRefused { obstacle: Obstacle }
 pub data WavNotSaved { obstacle: Obstacle }
 
-// Refuses a WAV that couldn't be saved once the recovery's `folder` has been made.
-pub fn plan(
-  file: cli.File,
-  folder: Path,
-  length: Size,
-  take protected: List<Path>,
-  inputs: Inputs,
-) -> ListeningCopy {
+// Refuses a WAV that couldn't be saved once the recovery's folder has been made.
+pub fn plan(file: cli.File, length: Size, paths: Paths) -> ListeningCopy {
   claim if succeeds {
-    result.path == file.path() and result.length == length and result.protected == old protected
+    result.path == file.path() and result.length == length and result.paths == paths
   }
 
-  path = file.path()
+  (path, folder) = (file.path(), paths.output.path)
   fitting = wav.Length.of(length) else fail WavRefused { obstacle: :too_long }
   {
     if io.is_within(folder, path) { fail io.error(path, :is_folder) }
-    if would_harm(path, protected) { fail WavRefused { obstacle: :protected } }
-    inputs.check_save(path)
+    if paths.is_protected(path) { fail WavRefused { obstacle: :protected } }
+    paths.check_hidden_file(path)
     rehearse_save(path) catch io.Error(error) {
       if not (error.reason is :missing and makes_room_for(folder, file)) { fail error }
     }
@@ -49,7 +42,7 @@ pub fn plan(
     fail WavRefused { obstacle: :unwritable(error) }
   }
 
-  ListeningCopy { path, length: fitting, protected }
+  ListeningCopy { path, length: fitting, paths }
 }
 
 pub fn ListeningCopy.save(self, sound: Path) {
@@ -59,12 +52,12 @@ pub fn ListeningCopy.save(self, sound: Path) {
     path == @path
       and source.name == sound.display()
       and length == @length
-      and every file in @protected { last io.is_same_file(path, file) returned false }
+      and every file in @paths.all() { last io.is_same_file(path, file) returned false }
   }
 
   {
     // A link, or a disk that ignores case, may only lead to the recovery now that it exists.
-    if would_harm(@path, @protected) { fail WavNotSaved { obstacle: :protected } }
+    if @paths.is_protected(@path) { fail WavNotSaved { obstacle: :protected } }
     wav.save(@path, io.open(sound), @length)
   } catch io.Error(error) {
     fail WavNotSaved { obstacle: :unwritable(error) }
@@ -87,18 +80,4 @@ fn makes_room_for(folder: Path, file: cli.File) -> Bool {
   name = file.path().name() else return false
   io.is_within("{folder}/{name}", file.path())
     or folder.display().starts_with("{file.setting().parent_folder()}/")
-}
-
-fn would_harm(path: Path, protected: [Path]) -> Bool {
-  for file in protected {
-    if io.is_same_file(path, file) or io.is_within(path, file) { return true }
-  }
-
-  // A recovery that the command doesn't mention can only be told by its files' names.
-  io.stat(path) is not none
-    and (has_recovery_name(path.display()) or has_recovery_name(io.real_path(path)))
-}
-
-fn has_recovery_name(path: Str) -> Bool {
-  path.split('/').last() is some("sound.raw" | "doubts.txt")
 }

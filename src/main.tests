@@ -8,6 +8,7 @@ import server/scenarios {
 import system { FakeDisk }
 import ./bench { drive_with }
 import ./drive { Sample }
+import ./folder { Folder }
 import ./simulator { Faults, Stretch }
 import ./sounds { counting, lettering, silence, speech }
 
@@ -309,8 +310,7 @@ test "whatever fails, there's never a sound without its list"
   with Drive = drive_with([7], Faults { holes: [Stretch { first: 0, last: 0 }] }) {
     change = each(0..30)
     if each(true, false) { Disk.power_loss_after = change } else { Fs.failing_changes = [change] }
-    outputs = Outputs { sound: "sound.raw", doubts: "doubts.txt", draft: "draft" }
-    _ = save_recovery(outputs, 1) catch _ {}
+    _ = save_recovery(Folder("."), 1) catch _ {}
   }
 
   Disk.restart(each(0..4))

@@ -1,6 +1,8 @@
 // The command line. The comments on `Options` are what --help prints.
 import cli
+import ./folder { Folder }
 import ./recovery { Retries }
+import ./safeguards { Paths }
 import ./simulator { Faults, Jitter, Rate, Stretch }
 
 // Recovers the sound on DISC, a file of raw CD audio, through a simulated drive. Saves it as
@@ -27,6 +29,14 @@ Options is cli.Cli {
   wav as "--wav FILE",
   scratches as "--scratch FIRST-LAST",
   holes as "--hole FIRST-LAST"
+}
+
+pub fn Options.paths(self) -> Paths {
+  Paths {
+    disc: @disc.path(),
+    earlier: @improve.map(given => Folder(given.path())),
+    output: Folder(@folder.path()),
+  }
 }
 
 pub fn Options.faults(self) -> Faults {

@@ -1,6 +1,5 @@
-// Keeps a save from removing a file that the run reads. A save first writes a hidden file, such as
-// .listen.wav.0f1d05aa76e14817.saving~, and clears away any that a stopped save of that name has
-// left. Someone may be rescuing that very file.
+// A save first writes a hidden file, such as .listen.wav.0f1d05aa76e14817.saving~, and clears away
+// any that a stopped save of that name has left. This module knows such a file when it sees one.
 import file_details
 import file_trees
 import io
@@ -11,27 +10,8 @@ import unix { FileInfo }
 // A hidden name has only the start of a very long one, but is then longer than this.
 const long_name_bytes = 200
 
-pub data Inputs { disc: Path, earlier_files: List<Path> }
-
-pub table InputAtRisk | message: LogLine {
-  disc                | "the recovery would overwrite the disc"
-  earlier             | "the recovery would overwrite the earlier one"
-}
-
-// Fails if a save to the path `saved` could clear one of them away.
-pub fn Inputs.check_save(self, saved: Path) {
-  claim if succeeds {
-    would_clear(saved, @disc) returned false
-      and every file in @earlier_files { would_clear(saved, file) returned false }
-  }
-
-  if would_clear(saved, @disc) { fail InputAtRisk.disc }
-  for file in @earlier_files {
-    if would_clear(saved, file) { fail InputAtRisk.earlier }
-  }
-}
-
-fn would_clear(saved: Path, file: Path) -> Bool {
+// Whether a save to the path `saved` could clear `file` away.
+pub fn would_clear(saved: Path, file: Path) -> Bool {
   // A file that's open, such as standard input, may no longer have a name.
   real_path = io.real_path(file) catch io.Error { reason: :missing, .. } { return false }
   (folder, some(hidden)) = real_path.cut_last('/') else panic("a real path is absolute")
