@@ -57,6 +57,25 @@ fn are_from(readings: [Reading], earlier: Record) -> Bool {
   false
 }
 
+// If the disc is still to be recognized, spends one of a second's reads on the telling pieces in
+// `start..end`. Returns false if it made none.
+pub fn Recognition.read_for_piece(
+  edit self,
+  edit recovery: Recovery,
+  edit reads: Reads,
+  earlier: Record,
+  start: Size,
+  end: Int,
+) -> Bool {
+  claim recovery.only_adds_reads(old recovery, reads, old reads)
+
+  if @is_recognized { return false }
+  from = telling.first_in(earlier, start, end) else return false
+  if not recovery.read_again(edit reads, from) { return false }
+  @look_in(reads.readings.last_items(1), earlier)
+  true
+}
+
 // Keeps the first and last seconds that have a telling piece, and the one nearest the disc's
 // middle, since one stretch of damage is least likely to cover those.
 pub fn Recognition.offer(edit self, earlier: Record, start: Size, end: Size, length: Size) {

@@ -91,3 +91,12 @@ spec fn Recovery.stands_up_to(self, pool: Pool) -> Bool {
     not is_disputed(pool.aligned, @context[position - @context_start()], position)
   }
 }
+
+// It stands where it did, and has made only such reads as `reads` counts and its retries allow.
+pub spec fn Recovery.only_adds_reads(self, before: Recovery, reads: Reads, had: Reads) -> Bool {
+  identical(self, Recovery { ..before, reader: @reader, slowness: @slowness })
+    and (if before.is_between_regions() { @is_between_regions() })
+    and reads.end == had.end
+    and Reader.read.calls.size == reads.attempts - had.attempts
+    and reads.attempts <= max(had.attempts, @retries + 2)
+}

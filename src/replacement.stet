@@ -13,7 +13,7 @@ pub data OtherSound { start: Size }
 // Whether `start..end` was all `shifted`, with telling pieces, and is now all verified, though none
 // of those has been found. Reads for the second before may be all that held one, so they're looked
 // for in the improved sound too.
-pub fn is_unsupported(window: Window, readings: [Reading], start: Size, end: Size) -> Bool {
+pub fn lacks_old_sound(window: Window, readings: [Reading], start: Size, end: Size) -> Bool {
   claim if result { is_replaced(window, start, end) }
   claim if is_replaced(window, start, end) and not result {
     any position in start..=end - 32 {

@@ -1,15 +1,13 @@
 // Works through an earlier recovery a second at a time, and rereads just those that have doubts.
 import ./anchor { Anchor, anchor_samples, clear_radius }
+import ./disc_check { DiscCheck }
 import ./drive { Drive }
 import ./earlier { Earlier }
 import ./fresh { Reader }
 import ./landmark { Search }
 import ./ledger { Doubt, Span }
-import ./recognition { Recognition }
 import ./record { is_agreed }
 import ./recovery { Footing, Progress, Reads, Recovery, Retries, max_bridge, region_samples }
-import ./replacement { OtherSound }
-import ./telling
 import ./window { Window, is_no_worse }
 
 // The window goes back as far as an anchor can lie, and takes in the sound around that.
@@ -23,11 +21,10 @@ pub type SecondPass {
   earlier: Earlier,
   pub readonly recovery: Recovery,
   window: Window = Window(),
-  recognition: Recognition = Recognition(),
+  disc_check: DiscCheck = DiscCheck(),
   pub readonly done: Size = 0,  // How many samples have been handed on.
   spans: List<Span> = [],       // Between seconds, this has only a span that may yet grow.
   pub readonly newly_verified: Size = 0,
-  is_last_unsupported: Bool = false,  // The last second's `shifted` sound has yet to be found.
 }
   claim every span in @spans { span.start < span.end }
 
@@ -65,18 +62,8 @@ pub fn SecondPass.next_second(edit self) -> Progress? {
 
   claim if succeeds and result is not none { @window.best.sound.size <= 8 * 44_100 }
 
-  // No `shifted` second is replaced without its sound being found, by the end of the next one.
   claim if succeeds and result is not none {
-    (@is_last_unsupported and @done < @earlier.length)
-      or replacement.is_unsupported(window: @window, start: old @done, end: @done) returned false
-  }
-
-  claim if succeeds and result is not none and old @is_last_unsupported {
-    replacement.is_unsupported(
-      window: @window,
-      start: old @done - 44_100,
-      end: old @done,
-    ) returned false
+    @disc_check.has_sought_old_sound(old @disc_check, @window, old @done, @done, @earlier.length)
   }
 
   // A second with no doubts gets no read, and any other gets no more than in a first pass.
@@ -88,12 +75,13 @@ pub fn SecondPass.next_second(edit self) -> Progress? {
   }
 
   claim if succeeds and result is none {
-    @recognition.is_recognized and Reader.read.calls.size <= 3 * (old @recovery.retries + 2)
+    @disc_check.recognition.is_recognized
+      and Reader.read.calls.size <= 3 * (old @recovery.retries + 2)
   }
 
   length = @earlier.length
   if @done == length {
-    @recognition.insist(edit @recovery)
+    @disc_check.after_last_second(edit @recovery)
     return none
   }
 
@@ -103,26 +91,8 @@ pub fn SecondPass.next_second(edit self) -> Progress? {
   @window.slide(max(@done - history, 0), @earlier.read_until(min(end + region_samples, length)))
   var reads = Reads(end)
   if @window.earlier.has_doubts(@done, end) { @reread(edit reads) }
-  if reads.attempts == 0 {
-    @recognition.offer(@window.earlier, @done, end, length)
-  } else {
-    @recognition.look_in(reads.readings, @window.earlier)
-    while @read_to_recognize(edit reads, end) {}
-  }
-
-  @check_replacements(reads)
+  @disc_check.after_second(edit @recovery, edit reads, @window, @done, length)
   @take_progress(end)
-}
-
-// A second's sound may truly lie just inside the next, so that one's reads get their turn too.
-fn SecondPass.check_replacements(edit self, reads: Reads) {
-  last = @done - region_samples
-  if @is_last_unsupported and replacement.is_unsupported(@window, reads.readings, last, @done) {
-    fail OtherSound { start: last }
-  }
-
-  @is_last_unsupported = replacement.is_unsupported(@window, reads.readings, @done, reads.end)
-  if @is_last_unsupported and reads.end == @earlier.length { fail OtherSound { start: @done } }
 }
 
 fn SecondPass.take_progress(edit self, end: Size) -> Progress {
@@ -150,6 +120,7 @@ spec fn SecondPass.is_same_second(self, before: SecondPass) -> Bool {
     and @window.earlier == before.window.earlier
     and @earlier.length == before.earlier.length
     and @recovery.retries == before.recovery.retries
+    and @disc_check.awaits_old_sound == before.disc_check.awaits_old_sound
 }
 
 // Goes over the second from each footing that may help. All of them share the same reads.
@@ -162,28 +133,22 @@ fn SecondPass.reread(edit self, edit reads: Reads) {
   var stuck: Int = @done
   is_carried = @carry_position(edit reads)
   if is_carried { stuck = @verify(edit reads) }
-  if @shifted_footing(edit reads, is_carried) is some(footing) { @shift(edit reads, footing) }
+
+  if @window.best.first_where(@done, reads.end, doubt => not is_agreed(doubt)) is some(gap) {
+    nearest = Search { record: @window.best, doubt: :shifted }.last_in(@earliest_anchor(), gap)
+    if nearest is some(anchor) {
+      @disc_check.before_reading_from(edit @recovery, edit reads, @window, @done, anchor.position)
+    }
+
+    footing = @shifted_footing(edit reads, gap, nearest, is_carried)
+    if footing is some(found) { @shift(edit reads, found) }
+  }
 
   // Verified sound within the second can give the position back.
   while @next_anchor(reads, none, stuck) is some(anchor) {
     @recovery.resume(:exact(anchor))
     stuck = @verify(edit reads)
   }
-}
-
-// If the disc is still to be recognized, spends one of the second's reads on its telling pieces
-// before `end`. Returns false if it made none.
-fn SecondPass.read_to_recognize(edit self, edit reads: Reads, end: Int) -> Bool {
-  proved require @is_working_on(reads)
-  claim if succeeds { @is_working_on(reads) and @is_same_second(old self) }
-  claim Reader.read.calls.size == reads.attempts - old reads.attempts
-  claim reads.attempts <= old @recovery.retries + 2
-
-  if @recognition.is_recognized { return false }
-  from = telling.first_in(@window.earlier, @done, end) else return false
-  if not @recovery.read_again(edit reads, from) { return false }
-  @recognition.look_in(reads.readings.last_items(1), @window.earlier)
-  true
 }
 
 // Readies the recovery to go into this second from an exact position, if any is within reach.
@@ -259,19 +224,22 @@ fn SecondPass.verify(edit self, edit reads: Reads) -> Int {
   found.agreed_end()
 }
 
-// Returns what to line reads up by for the second's gaps, if there are any that could be `shifted`.
-fn SecondPass.shifted_footing(edit self, edit reads: Reads, is_carried: Bool) -> Footing? {
+// Returns what to line reads up by for a gap, given the `nearest` anchor in `shifted` sound before
+// it.
+fn SecondPass.shifted_footing(
+  edit self,
+  edit reads: Reads,
+  gap: Int,
+  nearest: Anchor?,
+  is_carried: Bool,
+) -> Footing? {
   proved require @is_working_on(reads)
   claim if succeeds { @is_working_on(reads) and @is_same_second(old self) }
   claim Reader.read.calls.size == reads.attempts - old reads.attempts
   claim reads.attempts <= old @recovery.retries + 2
 
-  gap = try @window.best.first_where(@done, reads.end, doubt => not is_agreed(doubt))
-  search = Search { record: @window.best, doubt: :shifted }
-  if search.last_in(@earliest_anchor(), gap) is some(nearest) {
-    // The reads from the anchor may use up the retries, and leave out the only speech.
-    if reads.attempts == 0 { _ = @read_to_recognize(edit reads, nearest.position) }
-    return :shifted(@readable_anchor(edit reads, :shifted, nearest) else nearest)
+  if nearest is some(anchor) {
+    return :shifted(@readable_anchor(edit reads, :shifted, anchor) else anchor)
   }
 
   if is_carried { :shifted(try @next_anchor(reads, :shifted, gap)) } else { :lost(gap - lost_lead) }
