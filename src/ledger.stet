@@ -209,9 +209,16 @@ pub fn Ledger.take_spans(edit self, is_finished: Bool) -> List<Span> {
   claim @taken_spans == old @taken_spans + result
   claim @spans.size <= if is_finished { 0 } else { 1 }
 
-  may_grow = not is_finished and @spans.last()?.end == @done
-  kept = @spans.split_off(@spans.size - Int(may_grow))
-  @taken_spans = proof_only(@taken_spans + @spans)
+  taken = take_complete(edit @spans, @done, is_finished)
+  @taken_spans = proof_only(@taken_spans + taken)
   @settled = @done
-  replace(edit @spans, kept)
+  taken
+}
+
+// Takes out all of a list that has got as far as the position `done`, apart from a span that ends
+// there, which may yet grow unless the list is finished.
+pub fn take_complete(edit spans: List<Span>, done: Size, is_finished: Bool) -> List<Span> {
+  may_grow = not is_finished and spans.last()?.end == done
+  kept = spans.split_off(spans.size - Int(may_grow))
+  replace(edit spans, kept)
 }

@@ -203,9 +203,8 @@ fn SecondPass.take_progress(edit self, end: Size) -> Progress {
   start = replace(edit @done, end)
   @newly_verified += @window.newly_verified(start, end)
   @window.best.list_doubts(edit @spans, start, end)
-  may_grow = end < @earlier.length and @spans.last()?.end == end
-  kept = @spans.split_off(@spans.size - Int(may_grow))
-  Progress { sound: @window.best.between(start, end), spans: replace(edit @spans, kept) }
+  spans = ledger.take_complete(edit @spans, end, is_finished: end >= @earlier.length)
+  Progress { sound: @window.best.between(start, end), spans }
 }
 
 // Returns the last anchor that's within reach, up to the position `latest`.
