@@ -1,7 +1,7 @@
 // Decides whether the disc is the one that the earlier recovery was made from.
-import ./anchor { anchor_samples, find_near, search_radius }
 import ./drive { Drive }
 import ./fresh { Reader, Reading }
+import ./pieces
 import ./record { Record }
 import ./recovery { Reads, Recovery }
 import ./telling
@@ -34,27 +34,14 @@ spec fn holds_telling_piece(reading: Reading, earlier: Record) -> Bool {
   }
 }
 
-// Quiet sound is slow to search for a telling piece, so that's done once for all the reads.
 fn are_from(readings: [Reading], earlier: Record) -> Bool {
   claim if result {
     any reading in readings { holds_telling_piece(reading, earlier) }
   }
 
-  var next: Int = readings.map(reading => reading.asked_start).min() else return false
+  from = readings.map(reading => reading.asked_start).min() else return false
   end = readings.map(reading => reading.asked_start + reading.samples.size).max() else return false
-  while telling.first_in(earlier, next, end) is some(position) {
-    next = position + anchor_samples
-    piece = earlier.between(position, next)
-    for reading in readings {
-      expected = position - reading.asked_start
-      if find_near(piece, reading.samples, expected, search_radius) is :once(_) {
-        prove telling.is_held(earlier, position, reading.samples, reading.asked_start)
-        return true
-      }
-    }
-  }
-
-  false
+  pieces.find(:recognizing, earlier, from, end, pieces.sounds_of(readings)) is not :nowhere
 }
 
 // If the disc is still to be recognized, spends one of a second's reads on the telling pieces in

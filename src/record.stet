@@ -1,5 +1,4 @@
 // A stretch of a recovery, in which any sample's value and doubt can be looked up by its position.
-import ./anchor { anchor_samples, find_near, search_radius }
 import ./drive { Sample }
 import ./ledger { Doubt, Span, lists }
 
@@ -97,39 +96,6 @@ pub fn Record.parting_from(self, other: Record) -> Int {
 // Returns false, too, if the record doesn't reach that far.
 pub fn Record.is_all(self, doubt: Doubt?, from: Int, end: Int) -> Bool {
   @start <= from and end <= @end() and @doubts_between(from, end).all(other => other == doubt)
-}
-
-// Returns the position of the first piece in `from..end` that's verified or `shifted`, and doesn't
-// repeat nearby.
-fn Record.first_distinct(self, from: Int, end: Int) -> Int? {
-  var position = max(from, @start)
-  while position + anchor_samples <= min(end, @end()) {
-    doubt = @doubt_at(position)
-    if not is_agreed(doubt) or not @is_all(doubt, position, position + anchor_samples) {
-      position += 1
-      continue
-    }
-
-    piece = @between(position, position + anchor_samples)
-    if find_near(piece, @sound, position - @start, search_radius) is :once(_) { return position }
-    position += anchor_samples
-  }
-
-  none
-}
-
-// Looks for the distinct pieces in `from..end` in other sound, which begins at `start`. Returns how
-// much later that has the first that it holds near its place.
-pub fn Record.offset_in(self, sound: [Sample], start: Int, from: Int, end: Int) -> Int? {
-  var next = from
-  while @first_distinct(next, end) is some(position) {
-    next = position + anchor_samples
-    if find_near(@between(position, next), sound, position - start, search_radius) is :once(at) {
-      return start + at - position
-    }
-  }
-
-  none
 }
 
 // Adds the doubts in `from..end` to a list that has those before.

@@ -1,9 +1,9 @@
 // Checks that the sound which replaces a `shifted` second is the same sound, in its true place.
 // Where two discs open alike, nothing else may tell them apart.
-import ./anchor { anchor_samples, find_near, search_radius }
+import ./anchor { anchor_samples }
 import ./drive { Sample }
 import ./fresh { Reading }
-import ./record { Record }
+import ./pieces { Sound }
 import ./telling
 import ./window { Window }
 
@@ -26,21 +26,9 @@ pub fn lacks_old_sound(window: Window, readings: [Reading], start: Size, end: Si
 
   if not is_replaced(window, start, end) { return false }
   improved = with_lead_out(window.best.sound)
-  var next: Int = start
-  while telling.first_in(window.earlier, next, end) is some(position) {
-    invariant next >= start
-
-    if holds(window.earlier, position, improved, window.best.start)
-        or readings.any(
-          reading => holds(window.earlier, position, reading.samples, reading.asked_start)
-        ) {
-      return false
-    }
-
-    next = position + 1
-  }
-
-  true
+  var sounds = pieces.sounds_of(readings)
+  sounds.insert(0, Sound { samples: improved, start: window.best.start })
+  pieces.find(:replacing, window.earlier, start, end, sounds) is :nowhere
 }
 
 fn is_replaced(window: Window, start: Size, end: Size) -> Bool {
@@ -51,13 +39,3 @@ fn is_replaced(window: Window, start: Size, end: Size) -> Bool {
 
 // Sound that came early may have run on into the silence that follows the disc's last sample.
 fn with_lead_out(sound: [Sample]) -> List<Sample> { sound + List.filled(anchor_samples, u32(0)) }
-
-// Twice will do, since hum that's distinct around its old place may not be around its true one.
-fn holds(earlier: Record, position: Int, sound: [Sample], start: Int) -> Bool {
-  claim if result and telling.is_at(earlier, position) {
-    telling.is_held(earlier, position, sound, start)
-  }
-
-  piece = earlier.between(position, position + anchor_samples)
-  find_near(piece, sound, position - start, search_radius) is not :nowhere
-}

@@ -1,5 +1,6 @@
 // Decides which gaps in a recovery new `shifted` sound may fill. Each stretch of such sound can be
 // off by its own amount, so two that don't exactly join are kept apart by a seam that stays listed.
+import ./pieces { Sound }
 import ./record { Record, Run }
 
 const seam_samples = 32
@@ -34,15 +35,16 @@ type Join = exact | off_by(Int)
 // How a stretch of `found` meets a run of `best` that it overlaps or touches.
 fn join(best: Record, run: Run, found: Record, stretch: Run) -> Join {
   (from, end) = (max(run.start, stretch.start), min(run.end, stretch.end))
-  late = best.offset_in(found.between(stretch.start, stretch.end), stretch.start, from, end)
+  sound = Sound { samples: found.between(stretch.start, stretch.end), start: stretch.start }
+  offset = pieces.find(:joining, best, from, end, [sound])
 
   // Matching silence would say nothing of the rest of the run, so a distinct piece has to match.
   // Sound at the very start of `found` has one just before it, which is its anchor.
   is_covered = from == run.start and end == run.end
-  is_placed = is_covered or late == 0 or run.start < stretch.start == found.start
+  is_placed = is_covered or offset == :once(0) or run.start < stretch.start == found.start
   if is_placed and best.between(from, end) == found.between(from, end) {
     :exact
   } else {
-    :off_by(late else 0)
+    :off_by(if offset is :once(late) { late } else { 0 })
   }
 }
