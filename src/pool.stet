@@ -150,10 +150,10 @@ pub fn Pool.agreement(
       }
   }
 
-  // The context usually ends in a feature, which saves looking for one on behalf of each read.
+  // The context usually ends in a distinct piece, which saves looking for one for each read.
   recent = context.last_items(anchor_samples)
   rejoined = @indexes_where(candidate => candidate.holds(recent, position - recent.size))
-  if recent.size == anchor_samples and @is_feature(recent, position - anchor_samples) {
+  if recent.size == anchor_samples and @is_distinct(recent, position - anchor_samples) {
     return @longest_agreement(rejoined, position, limit, quorum)
   }
 
@@ -164,7 +164,7 @@ pub fn Pool.agreement(
   agreed = try @longest_agreement(rejoined, position, limit, quorum)
   for at in position..=agreed.end - anchor_samples by anchor_samples {
     piece = agreed.first.between(at, at + anchor_samples)
-    if @is_feature(piece, at) and @is_sure_of(piece, at, quorum) { return agreed }
+    if @is_distinct(piece, at) and @is_sure_of(piece, at, quorum) { return agreed }
   }
 
   none
@@ -280,7 +280,7 @@ fn Pool.three_have(self, piece: [Sample], position: Int) -> Bool {
 }
 
 // A read that differs from the context may have dropped samples, and so slipped. Matching silence
-// or repeating sound doesn't show that it's back in step, but matching a feature does.
+// or repeating sound doesn't show that it's back in step, but matching a distinct piece does.
 fn Pool.is_in_step(self, candidate: Aligned, position: Int, context: [Sample]) -> Bool {
   claim if result { follows(@aligned, candidate, position, context) }
 
@@ -290,7 +290,7 @@ fn Pool.is_in_step(self, candidate: Aligned, position: Int, context: [Sample]) -
 
   for next in position - matched..position by anchor_samples {
     at = min(next, position - anchor_samples)
-    if @is_feature(candidate.between(at, at + anchor_samples), at) { return true }
+    if @is_distinct(candidate.between(at, at + anchor_samples), at) { return true }
   }
 
   false
@@ -298,7 +298,7 @@ fn Pool.is_in_step(self, candidate: Aligned, position: Int, context: [Sample]) -
 
 // Whether the piece is unlike any other near `position`. Damage can hide its repeats from some
 // reads, so all of them are asked.
-fn Pool.is_feature(self, piece: [Sample], position: Int) -> Bool {
+fn Pool.is_distinct(self, piece: [Sample], position: Int) -> Bool {
   claim result == is_distinct(@aligned, piece, position)
 
   @aligned.all(holder => look_for(piece, holder, position) is not :repeatedly)
@@ -337,7 +337,7 @@ pub fn Pool.across_damage(self, from: Int, end: Int, quorum: Quorum) -> [Sample]
     for candidate in reverse @aligned {
       piece = candidate.between(position, position + anchor_samples)
       if @aligned.count(other => other.holds(piece, position)) < quorum { continue }
-      if not @is_feature(piece, position) { break }
+      if not @is_distinct(piece, position) { break }
       if @is_sure_of(piece, position, quorum) {
         return candidate.between(from, position + anchor_samples)
       }
@@ -363,35 +363,35 @@ fn Pool.is_sure_of(self, piece: [Sample], position: Int, quorum: Quorum) -> Bool
 
 // For starting again with no anchor: returns the first piece in `from..end` of the newest read that
 // could be one. That read is taken to have landed where it was asked to.
-pub fn Pool.first_feature(self, from: Int, end: Int) -> Anchor? {
+pub fn Pool.first_anchor(self, from: Int, end: Int) -> Anchor? {
   newest = try @unaligned.last()
   Anchor.first_in(newest.samples, newest.asked_start, from, end)
 }
 
-// A hidden error or a drop can look like a feature, so another read has to hold it too, along with
+// A hidden error or a drop can look like an anchor, so another read has to hold it too, along with
 // all the sound that shows it doesn't repeat. A drop before it would bring it early, so the anchor
 // goes where the later of the two reads has it.
-pub fn Pool.bear_out(self, feature: Anchor) -> Anchor? {
+pub fn Pool.bear_out(self, proposed: Anchor) -> Anchor? {
   claim if result is some(anchor) {
-    feature.position <= anchor.position <= feature.position + search_radius
+    proposed.position <= anchor.position <= proposed.position + search_radius
   }
 
   claim if result is some(anchor) {
     @unaligned.last() is some(latest)
       and is_borne_out(
         anchor,
-        surroundings_of(feature, latest, latest.asked_start),
+        surroundings_of(proposed, latest, latest.asked_start),
         latest.serial,
         @unaligned,
       )
   }
 
   newest = try @unaligned.last()
-  surroundings = surroundings_of(feature, newest, newest.asked_start)
+  surroundings = surroundings_of(proposed, newest, newest.asked_start)
   for other in @unaligned {
-    start = start_of(other, feature) else continue
-    if other.serial != newest.serial and surroundings_of(feature, other, start) == surroundings {
-      position = feature.position + max(other.asked_start - start, 0)
+    start = start_of(other, proposed) else continue
+    if other.serial != newest.serial and surroundings_of(proposed, other, start) == surroundings {
+      position = proposed.position + max(other.asked_start - start, 0)
       return Anchor.at(surroundings, position - clear_radius, position)
     }
   }

@@ -146,18 +146,18 @@ fn lost_pool_of(reads: [List<Sample>]) -> Pool {
 
 test "starting again takes two reads of all the sound around the anchor" {
   alone = lost_pool_of([sound])
-  feature = try alone.first_feature(3588, 4000)
-  expect alone.bear_out(feature) is none
-  expect lost_pool_of([sound, sound]).bear_out(feature) == feature
+  proposed = try alone.first_anchor(3588, 4000)
+  expect alone.bear_out(proposed) is none
+  expect lost_pool_of([sound, sound]).bear_out(proposed) == proposed
 
-  // The feature is at 3000 in the read, and either read may be the one that hides a repeat.
-  expect lost_pool_of([spoiled(each(3000 - 1176, 3031 + 1176)), sound]).bear_out(feature) is none
+  // The anchor is at 3000 in the read, and either read may be the one that hides a repeat.
+  expect lost_pool_of([spoiled(each(3000 - 1176, 3031 + 1176)), sound]).bear_out(proposed) is none
 }
 
 test "it starts again where the later of the two has the anchor" {
   reads = [sound, dropping(100, 40)]
   pool = lost_pool_of(if each(true, false) { reads } else { reads.reversed() })
-  anchor = try pool.bear_out(try pool.first_feature(3588, 4000))
+  anchor = try pool.bear_out(try pool.first_anchor(3588, 4000))
   expect sound[anchor.position - 588..].starts_with(anchor.piece)
 }
 

@@ -219,18 +219,18 @@ fn Recovery.quorum(self) -> Quorum {
   if @bridge() > long_bridge or is_after_pause or @ledger.ends_unconfirmed() { 3 } else { 2 }
 }
 
-// Starts again at the region's first feature, once two reads hold it. If there's none, rereading
+// Starts again at the region's first anchor, once two reads hold it. If there's none, rereading
 // can't help. The search runs past the region, or sound could fall between this read and the next.
 fn Recovery.seek_anchor(edit self, edit pool: Pool, end: Size) {
   proved require @is_working_on(pool, end) and @ledger.done < end and @is_lost()
   claim @is_working_on(pool, end) and @moves_on(old self)
 
-  feature = pool.first_feature(@ledger.done, end + search_radius) else {
+  proposed = pool.first_anchor(@ledger.done, end + search_radius) else {
     @guess(pool.best_guess(@ledger.done, end), :unanchored)
     return
   }
 
-  if pool.bear_out(feature) is some(anchor) { @start_again(edit pool, anchor, :unanchored) }
+  if pool.bear_out(proposed) is some(anchor) { @start_again(edit pool, anchor, :unanchored) }
 }
 
 fn Recovery.seek_anchor_past_damage(edit self, edit pool: Pool, end: Size) {
@@ -238,8 +238,8 @@ fn Recovery.seek_anchor_past_damage(edit self, edit pool: Pool, end: Size) {
   claim @is_working_on(pool, end) and @moves_on(old self)
 
   for from in @ledger.done..end by sector_samples {
-    feature = pool.first_feature(from, min(from + sector_samples, end)) else continue
-    if pool.bear_out(feature) is some(anchor) {
+    proposed = pool.first_anchor(from, min(from + sector_samples, end)) else continue
+    if pool.bear_out(proposed) is some(anchor) {
       @start_again(edit pool, anchor, :unconfirmed)
       @advance(edit pool, end)
       return
