@@ -25,7 +25,7 @@ pub fn new_reader() -> Reader {
 
 pub data Request { first_sector: Size, sectors: Size, speed: Speed }
 
-// What one of each region's reads, counted from 0, gets wrong at the position `at`. It's for a
+// What one of each second's reads, counted from 0, gets wrong at the position `at`. It's for a
 // drive with no jitter or drops of its own.
 pub data Mistake { attempt: Size, at: Size, dropped: Size = 0, flipped: Sample = 0 }
 

@@ -2,9 +2,10 @@
 // Some read has to hold a telling piece of that (recognition.stet), and a `shifted` second may only
 // be replaced by the same sound (replacement.stet). Besides these, `Window.check` refuses reads
 // that would verify another value for a verified sample.
+import ./drive { samples_per_second }
 import ./fresh { Reading }
 import ./recognition { Recognition }
-import ./recovery { Reads, Recovery, region_samples }
+import ./recovery { Reads, Recovery }
 import ./replacement { OtherSound, lacks_old_sound }
 import ./window { Window }
 
@@ -74,7 +75,7 @@ fn DiscCheck.check_replacements(
   end: Size,
   length: Size,
 ) {
-  last = start - region_samples
+  last = start - samples_per_second
   if @awaits_old_sound and lacks_old_sound(window, readings, last, start) {
     fail OtherSound { start: last }
   }

@@ -7,6 +7,7 @@ pub type Sample = u32
 pub const sample_bytes = 4
 pub const sector_samples = 588
 pub const sectors_per_second = 75
+pub const samples_per_second = sectors_per_second * sector_samples
 
 // A multiple of the speed at which the recording plays.
 pub type Speed = Int where 1 <= it <= top_speed

@@ -17,7 +17,7 @@ pub fn extract(
   }
 
   var recovery = Recovery.start(retries), tally = Tally()
-  while recovery.next_region() is some(progress) {
+  while recovery.next_second() is some(progress) {
     invariant tally.samples == recovery.ledger.taken_sound.size
 
     write(progress, add_sound, add_doubt)

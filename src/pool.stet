@@ -1,4 +1,4 @@
-// The reads of one region, and what they agree on.
+// The reads of one second, and what they agree on.
 import ./anchor { Anchor, Found, anchor_samples, clear_radius, find_near, search_radius }
 import ./drive { Sample }
 import ./fresh { Reading }

@@ -1,7 +1,7 @@
-// Works through the disc a region at a time, rereading each until its samples are agreed on or its
-// retries are spent. Only one region's reads are held at once.
+// Works through the disc a second at a time, rereading each until its samples are agreed on or its
+// retries are spent. Only one second's reads are held at once.
 import ./anchor { Anchor, anchor_samples, clear_radius, search_radius }
-import ./drive { Drive, Sample, Speed, sector_samples, sectors_per_second, top_speed }
+import ./drive { Drive, Sample, Speed, samples_per_second, sector_samples, top_speed }
 import ./fresh { Reader, Reading }
 import ./ledger { Doubt, Ledger, Span }
 import ./pause { first_after_pause, follows_pause }
@@ -11,28 +11,26 @@ import ./record { Record }
 
 part recovery_state, recovery_resume
 
-pub const region_samples = sectors_per_second * sector_samples
-
 // A read begins this many sectors before its anchor's. That's enough wherever it lands, and more
 // could take in an earlier repeat of the anchor, which would make the read useless.
 const lead_sectors = 1
 
-// Extra sectors that leave room to choose an anchor: before a region that has none, and after each.
+// Extra sectors that leave room to choose an anchor: before a second that has none, and after each.
 const lost_lead_sectors = 4
 const overhang_sectors = 6
 
 // Reads reach back this far to their anchor, across silence or damage. Any further, and the anchor
-// is given up, which bounds both the window and how often a region is passed over.
-pub const max_bridge = 4 * region_samples
+// is given up, which bounds both the window and how often a second is passed over.
+pub const max_bridge = 4 * samples_per_second
 
 // A drop within silence or damage leaves no trace, so two reads that drop as many there would agree
 // on all that follows. A bridge that's longer than this needs a third read.
 const long_bridge = 8 * sector_samples
 
-// Each retry of a region is one step slower, and each region that needs none is one step faster.
+// Each retry of a second is one step slower, and each second that needs none is one step faster.
 const speeds: [Speed; 5] = [top_speed, 8, 4, 2, 1]
 
-// Every read of a region is held until it's done, so the limit is what keeps the window small.
+// Every read of a second is held until it's done, so the limit is what keeps the window small.
 pub type Retries = Int where 1 <= it <= 64
 
 pub type Recovery {
@@ -44,17 +42,17 @@ pub type Recovery {
   context: List<Sample> = [],  // What has gone into the ledger, from the anchor on.
   anchor: Anchor? = none,      // There's none at the start of the disc, or after it's given up.
   // Anchors are chosen from this unbroken run of agreed sound. It may reach a little further than
-  // the ledger does, since reads go on past their region.
+  // the ledger does, since reads go on past their second.
   known: List<Sample> = [],
   known_start: Int = 0,
 }
 
-// What one region adds to the output. A span is given out once its end is known.
+// What one second adds to the output. A span is given out once its end is known.
 pub data Progress { sound: List<Sample>, spans: List<Span> }
 
 pub fn Recovery.start(retries: Retries) -> Recovery {
   claim if succeeds {
-    result.is_between_regions()
+    result.is_between_seconds()
       and Drive.length returned result.length
       and result.retries == retries
       and result.ledger.taken_sound.is_empty()
@@ -64,17 +62,18 @@ pub fn Recovery.start(retries: Retries) -> Recovery {
   Recovery { length: Drive.length(), retries, reader: Reader.measure(), ledger: Ledger() }
 }
 
-// Recovers the next region, or returns none after the last.
-pub fn Recovery.next_region(edit self) -> Progress? {
-  proved require @is_between_regions()
-  claim if succeeds { @is_between_regions() }
+// Recovers the next second, or returns none after the last.
+pub fn Recovery.next_second(edit self) -> Progress? {
+  proved require @is_between_seconds()
+  claim if succeeds { @is_between_seconds() }
   claim @length == old @length and @retries == old @retries
 
-  // All that leaves the ledger is handed on, and each region finishes one more second.
+  // All that leaves the ledger is handed on, and each call finishes one more second.
   claim if succeeds and result is some(progress) {
     @ledger.taken_sound == old @ledger.taken_sound + progress.sound
       and @ledger.taken_spans == old @ledger.taken_spans + progress.spans
-      and @ledger.done >= min((old @ledger.done / region_samples + 1) * region_samples, @length)
+      and @ledger.done
+        >= min((old @ledger.done / samples_per_second + 1) * samples_per_second, @length)
       and @ledger.done > old @ledger.done
   }
 
@@ -86,7 +85,7 @@ pub fn Recovery.next_region(edit self) -> Progress? {
       and ledger.is_true_account(@ledger.taken_sound, @ledger.taken_spans, @ledger.grounds)
   }
 
-  // Under eight seconds of sound are kept for the next region, and no read is much over six.
+  // Under eight seconds of sound are kept for the next call, and no read is much over six.
   claim if succeeds and result is not none { @context.size + @known.size <= 8 * 44_100 }
   claim before Reader.read(_, _, sectors, _) { sectors <= 6 * 75 + 10 }
 
@@ -100,7 +99,7 @@ pub fn Recovery.next_region(edit self) -> Progress? {
   if @ledger.done >= @length { return none }
   @give_up_distant_anchor()
   var pool = Pool(), attempts: Size = 0
-  end = min((@ledger.done + 1).round_up(region_samples), @length)
+  end = min((@ledger.done + 1).round_up(samples_per_second), @length)
   @recover_until(edit pool, edit attempts, end)
   @take_progress()
 }
@@ -108,7 +107,7 @@ pub fn Recovery.next_region(edit self) -> Progress? {
 fn Recovery.take_progress(edit self) -> Progress {
   proved require @ledger.done <= @length and @matches_ledger()
   proved require @known_end() <= @ledger.done + overrun
-  claim @is_between_regions() and @ledger.done == old @ledger.done
+  claim @is_between_seconds() and @ledger.done == old @ledger.done
   claim identical(self, Recovery { ..old self, ledger: @ledger })
   claim @ledger.is_adrift == old @ledger.is_adrift
   claim @ledger.taken_sound == old @ledger.taken_sound + result.sound
@@ -121,7 +120,7 @@ fn Recovery.give_up_distant_anchor(edit self) {
   proved require @ledger.settled == @ledger.done < @length and @matches_ledger()
   claim @carries_on(old self) and @ledger.done == old @ledger.done
   claim @known_end() == (old self).known_end()
-  claim @ledger.done - @context_start() <= max_bridge + region_samples
+  claim @ledger.done - @context_start() <= max_bridge + samples_per_second
 
   if not @is_anchor_too_far() { return }
   @anchor = none
@@ -129,7 +128,7 @@ fn Recovery.give_up_distant_anchor(edit self) {
   @trim_context()
 }
 
-// `attempts` counts the reads that have been made for the region, which the pool holds.
+// `attempts` counts the reads that have been made for the second, which the pool holds.
 fn Recovery.recover_until(edit self, edit pool: Pool, edit attempts: Size, end: Size) {
   proved require @is_working_on(pool, end) and @ledger.done < end
   claim @is_working_on(pool, end) and @moves_on(old self)
@@ -205,12 +204,12 @@ fn Recovery.bridge(self) -> Int {
 }
 
 // Giving up the anchor leaves a seam, which mustn't fall in the first sound after a silence. So
-// it's kept for one more region unless the reads agreed well past this point, and still found no
+// it's kept for one more second unless the reads agreed well past this point, and still found no
 // other.
 fn Recovery.is_anchor_too_far(self) -> Bool {
   is_clear_ahead =
     @known_start + @known.size >= @ledger.done + search_radius + clear_radius + anchor_samples
-  @bridge() > if is_clear_ahead { max_bridge } else { max_bridge + region_samples }
+  @bridge() > if is_clear_ahead { max_bridge } else { max_bridge + samples_per_second }
 }
 
 // How many reads have to agree on the next sample. Damage may hide a pause, so it counts as one.
@@ -219,8 +218,8 @@ fn Recovery.quorum(self) -> Quorum {
   if @bridge() > long_bridge or is_after_pause or @ledger.ends_unconfirmed() { 3 } else { 2 }
 }
 
-// Starts again at the region's first anchor, once two reads hold it. If there's none, rereading
-// can't help. The search runs past the region, or sound could fall between this read and the next.
+// Starts again at the second's first anchor, once two reads hold it. If there's none, rereading
+// can't help. The search runs past the second, or sound could fall between this read and the next.
 fn Recovery.seek_anchor(edit self, edit pool: Pool, end: Size) {
   proved require @is_working_on(pool, end) and @ledger.done < end and @is_lost()
   claim @is_working_on(pool, end) and @moves_on(old self)
@@ -279,7 +278,7 @@ fn Recovery.advance(edit self, edit pool: Pool, end: Size) {
     @forget_known_before(@ledger.done - 3 * clear_radius)
     anchor = newer else return
 
-    // The anchor may lie past the region. The context starts with it, so it's confirmed first.
+    // The anchor may lie past the second. The context starts with it, so it's confirmed first.
     anchor_end = anchor.position + anchor_samples
     @confirm_until(pool, min(anchor_end, @length))
     if @ledger.done < anchor_end { return }

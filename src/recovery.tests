@@ -11,8 +11,8 @@ with Fs, Disk, FileInfo, FileControl = FakeDisk.new()
 
 const second = 44_100
 
-// `regions` has the requests that were made for each region.
-data Outcome { sound: List<Sample> = [], spans: List<Span> = [], regions: List<List<Request>> = [] }
+// `seconds` has the requests that were made for each second.
+data Outcome { sound: List<Sample> = [], spans: List<Span> = [], seconds: List<List<Request>> = [] }
 
 fn recovered(
   recording: [Sample],
@@ -24,11 +24,11 @@ fn recovered(
   with Drive = drive_with(recording, faults) {
     var recovery = Recovery.start(retries)
     loop {
-      step = with Drive = edit spy { recovery.next_region() }
+      step = with Drive = edit spy { recovery.next_second() }
       progress = step else break
       outcome.sound.extend(progress.sound)
       outcome.spans.extend(progress.spans)
-      outcome.regions.push(replace(edit spy.requests, []))
+      outcome.seconds.push(replace(edit spy.requests, []))
     }
   }
 
@@ -53,7 +53,7 @@ test "a recording of any length comes through an unsteady drive unchanged" {
 
 test "a sound disc is read just twice, at top speed" {
   outcome = recovered(speech(3 * second), Faults { memory: 300, jitter: 256 })
-  expect outcome.regions.map(reads => reads.map(request => request.speed))
+  expect outcome.seconds.map(reads => reads.map(request => request.speed))
     == [[24, 24], [24, 24], [24, 24]]
 }
 
@@ -70,9 +70,9 @@ test "the drive slows down for a scratch, and speeds up after it" {
   faults = Faults { jitter: 256, scratches: [Stretch { first: 50_000, last: 60_000 }] }
   expect_perfect(recording, faults)
 
-  regions = recovered(recording, faults).regions
-  expect regions[1].first_items(6).map(request => request.speed) == [24, 24, 8, 4, 2, 1]
-  expect regions.map(reads => reads[0].speed) == [24, 24, 1, 2, 4, 8, 24, 24]
+  seconds = recovered(recording, faults).seconds
+  expect seconds[1].first_items(6).map(request => request.speed) == [24, 24, 8, 4, 2, 1]
+  expect seconds.map(reads => reads[0].speed) == [24, 24, 1, 2, 4, 8, 24, 24]
 }
 
 test "a short pause or tone keeps its exact length, wherever it falls" {
@@ -80,11 +80,11 @@ test "a short pause or tone keeps its exact length, wherever it falls" {
   expect_perfect(speech(each(0, 9000, 24_100, 40_000)) + middle + speech(second, 2), unsteady(7))
 }
 
-test "a region that can't be read gets its retries and no more" {
+test "a second that can't be read gets its retries and no more" {
   retries = each(1, 5, 64)
   faults = Faults { ..unsteady(0), holes: [Stretch { first: 0, last: 999 }] }
   outcome = recovered(speech(1000), faults, retries)
-  expect outcome.regions.map(reads => reads.size) == [retries + 2]
+  expect outcome.seconds.map(reads => reads.size) == [retries + 2]
   expect outcome.spans == [Span { start: 0, end: 1000, doubt: :unconfirmed }]
 }
 
@@ -152,7 +152,7 @@ test "four seconds of silence or tone are bridged, by three reads at top speed" 
   middle = if each(true, false) { silence(4 * second) } else { tone(4 * second, 441) }
   recording = speech(each(0, 100, second - 100)) + middle + speech(second, 2)
   expect_perfect(recording, unsteady(11))
-  expect recovered(recording, Faults {}).regions[3].map(request => request.speed) == [24, 24, 24]
+  expect recovered(recording, Faults {}).seconds[3].map(request => request.speed) == [24, 24, 24]
 }
 
 test "after a longer one, none of the sound is lost, but it's listed as shifted" {
@@ -181,8 +181,8 @@ test "a long silence isn't retried, and no read grows with it" {
   outcome = recovered(silence(9 * second), Faults { memory: 100, jitter: 256 })
   expect outcome.sound == silence(9 * second)
   expect outcome.spans == [Span { start: 5 * second, end: 9 * second, doubt: :unanchored }]
-  expect outcome.regions.map(reads => reads.size) == [3, 3, 3, 3, 3, 1, 1, 1, 1]
-  expect outcome.regions.all(reads => reads.all(request => request.sectors <= 5 * 75 + 11))
+  expect outcome.seconds.map(reads => reads.size) == [3, 3, 3, 3, 3, 1, 1, 1, 1]
+  expect outcome.seconds.all(reads => reads.all(request => request.sectors <= 5 * 75 + 11))
 }
 
 test "the sound after a very long hole is found again" {
@@ -317,7 +317,7 @@ fn expect_answers_are_weighed(answers: [Answer], spoiled: Size, distance: Size) 
     })
 
   outcome = recovered(recording, Faults {}, answers.size - 2, mistakes)
-  given = flips[..outcome.regions[0].size].map(flip => recording[3000] ^ flip)
+  given = flips[..outcome.seconds[0].size].map(flip => recording[3000] ^ flip)
   if outcome.spans.any(span => span.start <= 3000 < span.end) {
     expect given.size == answers.size and not given.any(sample => is_enough(given, sample))
   } else {
@@ -350,7 +350,7 @@ StoppedClock is Drive {
 test "answers from memory verify nothing, however well they agree" {
   with Drive = drive_with(speech(1000), Faults {}) {
     var recovery = Recovery.start(2)
-    progress = with Drive = StoppedClock {} { recovery.next_region() }
+    progress = with Drive = StoppedClock {} { recovery.next_second() }
     expect progress?.sound == silence(1000)
     expect progress?.spans == [Span { start: 0, end: 1000, doubt: :unconfirmed }]
   }
@@ -363,7 +363,7 @@ test "a disc of 20 MB is recovered in 4 MB of memory" {
   samples = tasks.isolated(limits: tasks.Limits { memory: 4 << 20 }, () => {
     with Drive = Simulator(disc.open("disc"), unsteady(1)) {
       var recovery = Recovery.start(16), count = 0
-      while recovery.next_region() is some(progress) { count += progress.sound.size }
+      while recovery.next_second() is some(progress) { count += progress.sound.size }
       count
     }
   })
@@ -391,9 +391,9 @@ fn expect_any_disc_is_honest(seed: u64) {
 }
 
 fn expect_bounded(recording: [Sample], outcome: Outcome, retries: Retries) {
-  expect outcome.regions.size <= recording.size.ceil_div(second)
-  expect outcome.regions.all(reads => reads.size <= retries + 2)
-  expect outcome.regions.all(reads => reads.all(request => request.sectors <= 6 * 75 + 11))
+  expect outcome.seconds.size <= recording.size.ceil_div(second)
+  expect outcome.seconds.all(reads => reads.size <= retries + 2)
+  expect outcome.seconds.all(reads => reads.all(request => request.sectors <= 6 * 75 + 11))
 }
 
 // The seeds are fixed, since a drive that's random will once in a great while make the same mistake
@@ -445,7 +445,7 @@ test "a recovery takes up from an anchor, in the place that the anchor has" {
   }
 }
 
-test "going over a region again uses the same reads, and the same limit" {
+test "going over a second again uses the same reads, and the same limit" {
   recording = speech(3 * second)
   holes = [Stretch { first: second, last: second + 99 }]
   with Drive = drive_with(recording, Faults { jitter: 256, holes }) {

@@ -1,4 +1,4 @@
-// Lets a recovery take up at any point of the disc, and go over a region again from another point
+// Lets a recovery take up at any point of the disc, and go over a second again from another point
 // with the reads that it already has. Only a second pass does either.
 part of recovery
 
@@ -9,7 +9,7 @@ pub type Footing =
   | shifted(Anchor)  // Sound whose exact place isn't known, so that all that follows is `shifted`.
   | lost(Size)       // Nothing. Sound from this position on goes where the reads land.
 
-// The reads for the region that ends at `end`. However it's gone over, they share one limit.
+// The reads for the second that ends at `end`. However it's gone over, they share one limit.
 pub type Reads {
   pub readonly end: Size,
   pub readonly attempts: Size = 0,
@@ -31,11 +31,11 @@ pub fn Recovery.can_carry_on(self, position: Int, earliest: Int) -> Bool {
 pub fn Recovery.resume(edit self, footing: Footing) {
   require match footing {
     :exact(anchor) | :shifted(anchor) => 0 <= anchor.position <= @length - anchor_samples
-    :lost(from) => region_samples < from <= @length
+    :lost(from) => samples_per_second < from <= @length
     :disc_start => true
   }
 
-  claim @is_between_regions() and @length == old @length and @retries == old @retries
+  claim @is_between_seconds() and @length == old @length and @retries == old @retries
   claim @ledger.is_adrift == (footing is :shifted(_) | :lost(_))
 
   @anchor = match footing {
@@ -50,13 +50,13 @@ pub fn Recovery.resume(edit self, footing: Footing) {
   @known_start = position
 }
 
-// Returns what the reads give from where the recovery stands to the region's end, or a little past
+// Returns what the reads give from where the recovery stands to the second's end, or a little past
 // it. More are made only if those that it has aren't enough.
 pub fn Recovery.reread(edit self, edit reads: Reads) -> Record {
-  proved require @is_between_regions()
+  proved require @is_between_seconds()
   require @ledger.done <= reads.end <= @length
   require reads.readings.is_empty() or not @is_lost()
-  claim if succeeds { @is_between_regions() }
+  claim if succeeds { @is_between_seconds() }
   claim @length == old @length and @retries == old @retries and reads.end == old reads.end
   claim Reader.read.calls.size == reads.attempts - old reads.attempts
   claim reads.attempts <= max(old reads.attempts, @retries + 2)
@@ -90,7 +90,7 @@ pub fn Recovery.reread(edit self, edit reads: Reads) -> Record {
 // Adds a read that begins just before `from`. Returns false if no more are allowed.
 pub fn Recovery.read_again(edit self, edit reads: Reads, from: Int) -> Bool {
   claim identical(self, Recovery { ..old self, reader: @reader, slowness: @slowness })
-  claim if (old self).is_between_regions() { @is_between_regions() }
+  claim if (old self).is_between_seconds() { @is_between_seconds() }
   claim reads.end == old reads.end
   claim before Reader.read(_, _, _, _) { old reads.attempts < old @retries + 2 }
   claim Reader.read.calls.size == reads.attempts - old reads.attempts

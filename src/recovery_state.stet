@@ -1,8 +1,8 @@
 // What holds of a Recovery at each stage. These are the terms of its claims, and none is ever run.
 part of recovery
 
-// A failure leaves a region half done, so nothing may carry on after one.
-pub spec fn Recovery.is_between_regions(self) -> Bool {
+// A failure leaves a second half done, so nothing may carry on after one.
+pub spec fn Recovery.is_between_seconds(self) -> Bool {
   @ledger.done <= @length
     and @ledger.sound.is_empty()
     and @ledger.spans.size <= if @ledger.done == @length { 0 } else { 1 }
@@ -18,7 +18,7 @@ spec fn Recovery.matches_ledger(self) -> Bool {
   done = @ledger.done
   0 <= @context_start()
     and (@context_start() <= done or done == @length)
-    and (if @is_lost() { @ledger.settled > region_samples })
+    and (if @is_lost() { @ledger.settled > samples_per_second })
     and @context == record[min(@context_start(), done)..]
     and 0 <= @known_start <= done <= @known_end()
     and @known[..done - @known_start] == record[@known_start..]
@@ -36,7 +36,7 @@ spec fn Recovery.context_start(self) -> Int {
   }
 }
 
-// Within a region, the ledger keeps what's settled, and never grows past the end of the disc.
+// Within a second, the ledger keeps what's settled, and never grows past the end of the disc.
 spec fn Recovery.carries_on(self, before: Recovery) -> Bool {
   @length == before.length
     and @retries == before.retries
@@ -69,10 +69,10 @@ spec fn Recovery.only_confirms(self, before: Recovery, pool: Pool) -> Bool {
     }
 }
 
-// How far past its region a read can reach, wherever it lands.
+// How far past its second a read can reach, wherever it lands.
 const overrun = (overhang_sectors + 1) * sector_samples + search_radius
 
-// Neither the reads nor the known sound run far past the region that ends at `end`.
+// Neither the reads nor the known sound run far past the second that ends at `end`.
 spec fn Recovery.is_working_on(self, pool: Pool, end: Int) -> Bool {
   @ledger.done <= @length
     and end <= @length
@@ -84,7 +84,7 @@ spec fn Recovery.is_working_on(self, pool: Pool, end: Int) -> Bool {
 
 spec fn Recovery.known_end(self) -> Int { @known_start + @known.size }
 
-// The pool disputes nothing that this region has confirmed since the anchor, or since its last
+// The pool disputes nothing that this second has confirmed since the anchor, or since its last
 // guess. It takes four reads to dispute a sample: two for it, and two against.
 spec fn Recovery.stands_up_to(self, pool: Pool) -> Bool {
   pool.aligned.size < 4 or every position in max(@ledger.settled, @anchor_end())..@ledger.done {
@@ -95,7 +95,7 @@ spec fn Recovery.stands_up_to(self, pool: Pool) -> Bool {
 // It stands where it did, and has made only such reads as `reads` counts and its retries allow.
 pub spec fn Recovery.only_adds_reads(self, before: Recovery, reads: Reads, had: Reads) -> Bool {
   identical(self, Recovery { ..before, reader: @reader, slowness: @slowness })
-    and (if before.is_between_regions() { @is_between_regions() })
+    and (if before.is_between_seconds() { @is_between_seconds() })
     and reads.end == had.end
     and Reader.read.calls.size == reads.attempts - had.attempts
     and reads.attempts <= max(had.attempts, @retries + 2)

@@ -1,5 +1,5 @@
 // The text of the list of doubts, and of the summary.
-import ./drive { sector_samples, sectors_per_second }
+import ./drive { samples_per_second }
 import ./fresh { Reader }
 import ./ledger { Span }
 import ./recovery { Progress }
@@ -16,7 +16,7 @@ pub fn Tally.add(edit self, progress: Progress) {
 
 // Gives the first and last samples, the reason, and where to listen.
 pub fn line(span: Span) -> Text {
-  start_time = span.start * 1s / (sectors_per_second * sector_samples)
+  start_time = span.start * 1s / samples_per_second
   "{span.start}-{span.end - 1} {span.doubt} {minutes_and_seconds(start_time)}\n"
 }
 

@@ -1,17 +1,17 @@
 // Works through an earlier recovery a second at a time, and rereads just those that have doubts.
 import ./anchor { Anchor, anchor_samples, clear_radius }
 import ./disc_check { DiscCheck }
-import ./drive { Drive }
+import ./drive { Drive, samples_per_second }
 import ./earlier { Earlier }
 import ./fresh { Reader }
 import ./landmark { Search }
 import ./ledger { Doubt, Span }
 import ./record { is_agreed }
-import ./recovery { Footing, Progress, Reads, Recovery, Retries, max_bridge, region_samples }
+import ./recovery { Footing, Progress, Reads, Recovery, Retries, max_bridge }
 import ./window { Window, is_no_worse }
 
 // The window goes back as far as an anchor can lie, and takes in the sound around that.
-const history = max_bridge + region_samples + clear_radius
+const history = max_bridge + samples_per_second + clear_radius
 
 // With no anchor, reading begins this far before a gap. That takes in any `shifted` sound that's
 // too short to have one, and keeps the search for one from using up the gap's first samples.
@@ -30,13 +30,13 @@ pub type SecondPass {
   claim every span in @spans { span.start < span.end }
   // Each step of improving a second keeps to that second, and counts its reads against one limit.
   claim every method except [next_second, take_progress] {
-    (if succeeds { @recovery.is_between_regions() and @is_same_second(old self) })
+    (if succeeds { @recovery.is_between_seconds() and @is_same_second(old self) })
       and Reader.read.calls.size == @reads.attempts - old @reads.attempts
       and @reads.attempts <= max(old @reads.attempts, old @recovery.retries + 2)
   }
 
 pub fn SecondPass.start(take earlier: Earlier, retries: Retries) -> SecondPass {
-  claim if succeeds { result.recovery.is_between_regions() and result.done == 0 }
+  claim if succeeds { result.recovery.is_between_seconds() and result.done == 0 }
 
   SecondPass { earlier, recovery: Recovery.start(retries) }
 }
@@ -44,8 +44,8 @@ pub fn SecondPass.start(take earlier: Earlier, retries: Retries) -> SecondPass {
 // Returns the next second of the improved recovery, or none after the last. Until then, the disc
 // may yet turn out to be another one, so nothing can be kept.
 pub fn SecondPass.next_second(edit self) -> Progress? {
-  proved require @recovery.is_between_regions()
-  claim if succeeds and result is not none { @recovery.is_between_regions() }
+  proved require @recovery.is_between_seconds()
+  claim if succeeds and result is not none { @recovery.is_between_seconds() }
 
   // Each sample is handed on no worse than it was, and is listed for just the doubt that it has
   // now.
@@ -92,11 +92,11 @@ pub fn SecondPass.next_second(edit self) -> Progress? {
     return none
   }
 
-  end = min(@done + region_samples, length)
+  end = min(@done + samples_per_second, length)
   @reads = Reads(end)
 
   // Reads go on past their second, so the window has the next one too.
-  @window.slide(max(@done - history, 0), @earlier.read_until(min(end + region_samples, length)))
+  @window.slide(max(@done - history, 0), @earlier.read_until(min(end + samples_per_second, length)))
   if @window.earlier.has_doubts(@done, end) { @improve_second() }
   @disc_check.after_second(edit @recovery, edit @reads, @window, @done, length)
   @take_progress(end)
@@ -104,7 +104,7 @@ pub fn SecondPass.next_second(edit self) -> Progress? {
 
 // Goes over the second from each footing that may help. All of them share the same reads.
 fn SecondPass.improve_second(edit self) {
-  proved require @recovery.is_between_regions()
+  proved require @recovery.is_between_seconds()
 
   // First, verify what can be reached from an exact position before the second.
   is_carried = @carry_position()
@@ -129,7 +129,7 @@ fn SecondPass.improve_second(edit self) {
 
 // Readies the recovery to go into this second from an exact position, if any is within reach.
 fn SecondPass.carry_position(edit self) -> Bool {
-  proved require @recovery.is_between_regions()
+  proved require @recovery.is_between_seconds()
 
   nearest = @last_anchor(none, @done)
 
@@ -150,7 +150,7 @@ fn SecondPass.carry_position(edit self) -> Bool {
 
 // Goes on from an exact position. Returns where the reads last agreed.
 fn SecondPass.verify(edit self) -> Int {
-  proved require @recovery.is_between_regions()
+  proved require @recovery.is_between_seconds()
   claim before Window.verify(_, taken, _) {
     last Recovery.reread returned given and given == taken and Window.check(found: taken) returned _
   }
@@ -166,7 +166,7 @@ fn SecondPass.verify(edit self) -> Int {
 
 // Returns what to line reads up by for a gap. `nearest` is the last `shifted` anchor before it.
 fn SecondPass.shifted_footing(edit self, gap: Int, nearest: Anchor?, is_carried: Bool) -> Footing? {
-  proved require @recovery.is_between_regions()
+  proved require @recovery.is_between_seconds()
 
   if nearest is some(anchor) {
     return :shifted(@readable_anchor(:shifted, anchor) else anchor)
@@ -178,7 +178,7 @@ fn SecondPass.shifted_footing(edit self, gap: Int, nearest: Anchor?, is_carried:
 // Fills gaps with `shifted` sound. Each stretch of that may be off by a different amount, so
 // wherever the reads part from it, they're lined up again by the next.
 fn SecondPass.shift(edit self, footing: Footing) {
-  proved require @recovery.is_between_regions()
+  proved require @recovery.is_between_seconds()
 
   @recovery.resume(footing)
   var is_lined_up = footing is :shifted(_)
@@ -215,7 +215,7 @@ fn SecondPass.last_anchor(self, doubt: Doubt?, latest: Int) -> Anchor? {
 // Returns the last anchor up to `nearest` that can be read now. That takes a read, and if it holds
 // none, another that reaches as far back as any may.
 fn SecondPass.readable_anchor(edit self, doubt: Doubt?, nearest: Anchor) -> Anchor? {
-  proved require @recovery.is_between_regions()
+  proved require @recovery.is_between_seconds()
 
   for from in [nearest.position, @earliest_anchor()] {
     _ = @recovery.read_again(edit @reads, from)
@@ -238,7 +238,7 @@ fn SecondPass.next_anchor(self, doubt: Doubt?, from: Int) -> Anchor? {
 // to have no anchor.
 fn SecondPass.earliest_anchor(self) -> Int {
   is_clear_ahead = @window.best.doubt_at(@done) == :unanchored
-  @done - max_bridge - if is_clear_ahead { 0 } else { region_samples }
+  @done - max_bridge - if is_clear_ahead { 0 } else { samples_per_second }
 }
 
 // What a step leaves alone.

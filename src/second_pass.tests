@@ -385,7 +385,7 @@ fn first_pass(recording: [Sample], faults: Faults, retries: Retries) -> Outcome 
   var outcome = Outcome {}
   with Drive = drive_with(recording, faults) {
     var recovery = Recovery.start(retries)
-    while recovery.next_region() is some(progress) {
+    while recovery.next_second() is some(progress) {
       outcome.sound.extend(progress.sound)
       outcome.spans.extend(progress.spans)
     }

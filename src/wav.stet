@@ -1,9 +1,7 @@
 // A copy of recovered sound that ordinary players can open.
 import file_changes { Writer }
 import io
-import ./drive { sample_bytes, sector_samples, sectors_per_second }
-
-const samples_per_second = sectors_per_second * sector_samples
+import ./drive { sample_bytes, samples_per_second }
 
 // The larger of a WAV's two 32-bit sizes counts this much of the header, besides the sound.
 const counted_header_bytes = 36
