@@ -58,7 +58,7 @@ pub fn Recognition.read_for_piece(
 
   if @is_recognized { return false }
   from = telling.first_in(earlier, start, end) else return false
-  if not recovery.read_again(edit reads, from) { return false }
+  if not recovery.add_read(edit reads, from) { return false }
   @look_in(reads.readings.last_items(1), earlier)
   true
 }
@@ -103,7 +103,7 @@ fn is_on_disc(spare: Record, edit recovery: Recovery) -> Bool {
   }
 
   var reads = Reads(spare.end())
-  while recovery.read_again(edit reads, spare.start) {
+  while recovery.add_read(edit reads, spare.start) {
     if are_from(reads.readings.last_items(1), spare) { return true }
   }
 

@@ -437,7 +437,7 @@ test "a recovery takes up from an anchor, in the place that the anchor has" {
   with Drive = drive_with(recording, Faults { jitter: 256 }) {
     var recovery = Recovery.start(16), reads = Reads(2 * second)
     recovery.resume(footing)
-    found = recovery.reread(edit reads)
+    found = recovery.finish_second(edit reads)
     expect found.start == second + 32 and found.end() >= 2 * second
     expect found.sound == expected[found.start..found.end()]
     expect found.doubts.all(each_doubt => each_doubt == doubt)
@@ -451,10 +451,10 @@ test "going over a second again uses the same reads, and the same limit" {
   with Drive = drive_with(recording, Faults { jitter: 256, holes }) {
     var recovery = Recovery.start(3), reads = Reads(2 * second)
     recovery.resume(:exact(anchor_in(recording, second)))
-    expect recovery.reread(edit reads).doubts.all(doubt => doubt == :unconfirmed)
+    expect recovery.finish_second(edit reads).doubts.all(doubt => doubt == :unconfirmed)
 
     recovery.resume(:exact(anchor_in(recording, second + 100)))
-    found = recovery.reread(edit reads)
+    found = recovery.finish_second(edit reads)
     expect found.doubts.all(doubt => doubt is none)
     expect found.sound == recording[second + 132..found.end()]
     expect recovery.reader.reads == 5

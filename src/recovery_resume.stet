@@ -52,7 +52,7 @@ pub fn Recovery.resume(edit self, footing: Footing) {
 
 // Returns what the reads give from where the recovery stands to the second's end, or a little past
 // it. More are made only if those that it has aren't enough.
-pub fn Recovery.reread(edit self, edit reads: Reads) -> Record {
+pub fn Recovery.finish_second(edit self, edit reads: Reads) -> Record {
   proved require @is_between_seconds()
   require @ledger.done <= reads.end <= @length
   require reads.readings.is_empty() or not @is_lost()
@@ -88,7 +88,7 @@ pub fn Recovery.reread(edit self, edit reads: Reads) -> Record {
 }
 
 // Adds a read that begins just before `from`. Returns false if no more are allowed.
-pub fn Recovery.read_again(edit self, edit reads: Reads, from: Int) -> Bool {
+pub fn Recovery.add_read(edit self, edit reads: Reads, from: Int) -> Bool {
   claim identical(self, Recovery { ..old self, reader: @reader, slowness: @slowness })
   claim if (old self).is_between_seconds() { @is_between_seconds() }
   claim reads.end == old reads.end

@@ -152,10 +152,12 @@ fn SecondPass.carry_position(edit self) -> Bool {
 fn SecondPass.verify(edit self) -> Int {
   proved require @recovery.is_between_seconds()
   claim before Window.verify(_, taken, _) {
-    last Recovery.reread returned given and given == taken and Window.check(found: taken) returned _
+    last Recovery.finish_second returned given
+      and given == taken
+      and Window.check(found: taken) returned _
   }
 
-  found = @recovery.reread(edit @reads)
+  found = @recovery.finish_second(edit @reads)
 
   // What was found of the next second is checked only if that's to be reread too.
   is_next_doubtful = @window.earlier.has_doubts(@reads.end, @window.earlier.end())
@@ -183,7 +185,7 @@ fn SecondPass.shift(edit self, footing: Footing) {
   @recovery.resume(footing)
   var is_lined_up = footing is :shifted(_)
   loop {
-    found = @recovery.reread(edit @reads)
+    found = @recovery.finish_second(edit @reads)
     parting = found.parting_from(@window.best)
     next = @next_anchor(:shifted, if is_lined_up { parting } else { found.start })
     @window.shift(found, @done, next?.position else max(parting, @reads.end))
@@ -218,7 +220,7 @@ fn SecondPass.readable_anchor(edit self, doubt: Doubt?, nearest: Anchor) -> Anch
   proved require @recovery.is_between_seconds()
 
   for from in [nearest.position, @earliest_anchor()] {
-    _ = @recovery.read_again(edit @reads, from)
+    _ = @recovery.add_read(edit @reads, from)
     search = Search { record: @window.best, doubt, readings: @reads.readings, holders: 1 }
     if search.last_in(@earliest_anchor(), nearest.position) is some(anchor) { return anchor }
   }
