@@ -16,6 +16,8 @@ const resume_step = 8  // The far side of a hole is looked for at every so many 
 // How many separate reads have to agree.
 pub type Quorum = Int where 2 <= it <= 3
 
+const quorum_after_damage: Quorum = 3  // Damage may hide a pause.
+
 pub type Pool {
   pub readonly aligned: List<Aligned> = [],  // The newest is last.
   unaligned: List<Reading> = [],
@@ -319,9 +321,10 @@ fn place_of(piece: [Sample], holder: Aligned, expected: Int) -> Int? {
   if look_for(piece, holder, expected) is :once(at) { holder.start + at } else { none }
 }
 
-// Finds where the reads agree again after damage. Returns one read's samples from `from` to the end
-// of the first piece that they agree on, which is then the context for going on.
-pub fn Pool.across_damage(self, from: Int, end: Int, quorum: Quorum) -> [Sample]? {
+// Finds where three reads agree again after damage, since it takes that many to go on from there.
+// Returns one read's samples from `from` to the end of the first piece that they agree on, which is
+// then the context for going on.
+pub fn Pool.across_damage(self, from: Int, end: Int) -> [Sample]? {
   claim if result is some(samples) {
     anchor_samples <= samples.size <= end - from
       and (any holder in @aligned { has_at(holder, samples, from) })
@@ -329,16 +332,16 @@ pub fn Pool.across_damage(self, from: Int, end: Int, quorum: Quorum) -> [Sample]
         @aligned,
         samples.last_items(anchor_samples),
         from + samples.size - anchor_samples,
-        quorum,
+        3,
       )
   }
 
   for position in from..=end - anchor_samples by resume_step {
     for candidate in reverse @aligned {
       piece = candidate.between(position, position + anchor_samples)
-      if @aligned.count(other => other.holds(piece, position)) < quorum { continue }
+      if @aligned.count(other => other.holds(piece, position)) < quorum_after_damage { continue }
       if not @is_distinct(piece, position) { break }
-      if @is_sure_of(piece, position, quorum) {
+      if @is_sure_of(piece, position, quorum_after_damage) {
         return candidate.between(from, position + anchor_samples)
       }
     }

@@ -85,15 +85,19 @@ fn through_hole(seed: u64, dropped: Size) -> List<Sample> {
 }
 
 test "the far side of a hole is placed by the reads that dropped nothing" {
-  slipped = [through_hole(2, 40), through_hole(3, 40)]
-  whole = [through_hole(4, 0), through_hole(5, 0)]
-  expect pool_of(whole[..] + slipped).across_damage(992, 4000, 2) == whole[1][992..2032]
-  expect pool_of(whole[..1] + slipped).across_damage(992, 4000, 2) is none
+  slipped = [through_hole(2, 40), through_hole(3, 40), through_hole(4, 40)]
+  whole = [through_hole(5, 0), through_hole(6, 0), through_hole(7, 0)]
+  expect pool_of(whole[..] + slipped).across_damage(992, 4000) == whole[2][992..2032]
+  expect pool_of(whole[..each(1, 2)] + slipped).across_damage(992, 4000) is none
+}
+
+test "two reads aren't enough to place the far side of a hole" {
+  expect pool_of([through_hole(2, 0), through_hole(3, 0)]).across_damage(992, 4000) is none
 }
 
 test "silence isn't the far side of a hole" {
-  reads = [speech(588, 2) + silence(6 * 588), speech(588, 3) + silence(6 * 588)]
-  expect pool_of(reads).across_damage(0, 3000, 2) is none
+  reads = [2, 3, 4].map(seed => speech(588, u64(seed)) + silence(6 * 588))
+  expect pool_of(reads).across_damage(0, 3000) is none
 }
 
 test "reads that slipped in silence can't rejoin on it, and outvote a click" {
@@ -114,9 +118,9 @@ fn glimpse(seed: u64) -> List<Sample> {
 }
 
 test "a piece isn't the far side of a hole if any read shows that it repeats" {
-  reads = [glimpse(2), glimpse(3)]
-  expect pool_of(reads).across_damage(0, 1500, 2)?.size == 1032
-  expect pool_of([tone(2352, 400)][..] + reads).across_damage(0, 1500, 2) is none
+  reads = [glimpse(2), glimpse(3), glimpse(4)]
+  expect pool_of(reads).across_damage(0, 1500)?.size == 1032
+  expect pool_of([tone(2352, 400)][..] + reads).across_damage(0, 1500) is none
 }
 
 test "nor does such a piece bring back reads that may have slipped" {
@@ -133,8 +137,9 @@ test "nor does such a piece bring back reads that may have slipped" {
 
 test "a read that has the far side both earlier and later still counts against it" {
   recording = speech(1000) + tone(2528, 620)
-  slipped = [2, 3].map(seed => speech(1700, u64(seed)) + recording[1740..] + silence(40))
-  expect pool_of([recording][..] + slipped).across_damage(1696, 3000, 2) is none
+  slipped = [2, 3, 4].map(seed => speech(1700, u64(seed)) + recording[1740..] + silence(40))
+  expect pool_of(slipped).across_damage(1696, 3000) is not none
+  expect pool_of([recording][..] + slipped).across_damage(1696, 3000) is none
 }
 
 // Reads that were asked for past the start of the disc, with no anchor to line them up.

@@ -178,8 +178,7 @@ fn Recovery.give_up(edit self, edit pool: Pool, end: Size) {
   while @ledger.done < end {
     invariant @is_working_on(pool, end) and @moves_on(old self)
 
-    // It will take three reads to go on from the far side.
-    damaged = pool.across_damage(@ledger.done, end, 3) else {
+    damaged = pool.across_damage(@ledger.done, end) else {
       @guess(pool.best_guess(@ledger.done, end), :unconfirmed)
       return
     }
