@@ -2,63 +2,35 @@ import io
 import random
 import system { FakeDisk }
 import tasks
-import ./bench { Mistake, Request, Spy, any_damage, drive_with }
+import ./bench { Mistake, any_damage, drive_with }
 import ./disc
+import ./outcomes { expect_bounded, expect_honest, expect_perfect, first_pass, second, shift_of }
 import ./simulator { Faults, Jitter, Rate, Simulator, Stretch }
 import ./sounds { any_recording, silence, speech, tone }
 
 with Fs, Disk, FileInfo, FileControl = FakeDisk.new()
 
-const second = 44_100
-
-// `seconds` has the requests that were made for each second.
-data Outcome { sound: List<Sample> = [], spans: List<Span> = [], seconds: List<List<Request>> = [] }
-
-fn recovered(
-  recording: [Sample],
-  faults: Faults,
-  retries: Retries = 16,
-  mistakes: [Mistake] = [],
-) -> Outcome {
-  var outcome = Outcome {}, spy = Spy { mistakes }
-  with Drive = drive_with(recording, faults) {
-    var recovery = Recovery.start(retries)
-    loop {
-      step = with Drive = edit spy { recovery.next_second() }
-      progress = step else break
-      outcome.sound.extend(progress.sound)
-      outcome.spans.extend(progress.spans)
-      outcome.seconds.push(replace(edit spy.requests, []))
-    }
-  }
-
-  outcome
-}
-
 fn unsteady(seed: u64) -> Faults {
   Faults { seed, memory: 100, jitter: 256, drops: 10, errors: 10 }
 }
 
-fn expect_perfect(recording: [Sample], faults: Faults) {
-  outcome = recovered(recording, faults)
-  expect outcome.spans == []
-  expect outcome.sound.size == recording.size
-  expect outcome.sound.common_prefix(recording).size == recording.size
+fn expect_recovered(recording: [Sample], faults: Faults) {
+  expect_perfect(recording, first_pass(recording, faults))
 }
 
 test "a recording of any length comes through an unsteady drive unchanged" {
   length = each(0, 1, 31, 588, 2400, second - 1, second, second + 1, 3 * second + 17)
-  expect_perfect(speech(length), unsteady(u64(each(0..4))))
+  expect_recovered(speech(length), unsteady(u64(each(0..4))))
 }
 
 test "a sound disc is read just twice, at top speed" {
-  outcome = recovered(speech(3 * second), Faults { memory: 300, jitter: 256 })
-  expect outcome.seconds.map(reads => reads.map(request => request.speed))
+  outcome = first_pass(speech(3 * second), Faults { memory: 300, jitter: 256 })
+  expect outcome.reads.map(reads => reads.map(request => request.speed))
     == [[24, 24], [24, 24], [24, 24]]
 }
 
 test "drops and stray errors in nearly every read are mended" {
-  expect_perfect(speech(3 * second), Faults {
+  expect_recovered(speech(3 * second), Faults {
     ..unsteady(u64(each(0..8))),
     drops: 120,
     errors: 240,
@@ -68,60 +40,31 @@ test "drops and stray errors in nearly every read are mended" {
 test "the drive slows down for a scratch, and speeds up after it" {
   recording = speech(8 * second)
   faults = Faults { jitter: 256, scratches: [Stretch { first: 50_000, last: 60_000 }] }
-  expect_perfect(recording, faults)
+  expect_recovered(recording, faults)
 
-  seconds = recovered(recording, faults).seconds
+  seconds = first_pass(recording, faults).reads
   expect seconds[1].first_items(6).map(request => request.speed) == [24, 24, 8, 4, 2, 1]
   expect seconds.map(reads => reads[0].speed) == [24, 24, 1, 2, 4, 8, 24, 24]
 }
 
 test "a short pause or tone keeps its exact length, wherever it falls" {
   middle = if each(true, false) { silence(20_000) } else { tone(20_000, 100) }
-  expect_perfect(speech(each(0, 9000, 24_100, 40_000)) + middle + speech(second, 2), unsteady(7))
+  expect_recovered(speech(each(0, 9000, 24_100, 40_000)) + middle + speech(second, 2), unsteady(7))
 }
 
 test "a second that can't be read gets its retries and no more" {
   retries = each(1, 5, 64)
   faults = Faults { ..unsteady(0), holes: [Stretch { first: 0, last: 999 }] }
-  outcome = recovered(speech(1000), faults, retries)
-  expect outcome.seconds.map(reads => reads.size) == [retries + 2]
+  outcome = first_pass(speech(1000), faults, retries)
+  expect outcome.read_counts() == [retries + 2]
   expect outcome.spans == [Span { start: 0, end: 1000, doubt: :unconfirmed }]
-}
-
-// Returns how much later than on the disc the span's samples are, if they're all there unchanged,
-// and no further off than a read can land.
-fn shift_of(recording: [Sample], outcome: Outcome, span: Span) -> Int? {
-  padded = silence(588) + recording + silence(588)
-  for shift in -256..=256 {
-    if padded[588 + span.start - shift..].starts_with(outcome.sound[span.start..span.end]) {
-      return shift
-    }
-  }
-
-  none
-}
-
-// The harm that must never happen: a sample that's wrong or out of place, and isn't listed.
-fn expect_honest(recording: [Sample], outcome: Outcome) {
-  expect outcome.sound.size == recording.size
-  var from = 0
-  for span in outcome.spans {
-    expect from <= span.start < span.end
-    expect outcome.sound[from..span.start].common_prefix(recording[from..]).size
-      == span.start - from
-    if span.doubt == :shifted { expect shift_of(recording, outcome, span) is not none }
-
-    from = span.end
-  }
-
-  expect outcome.sound[from..].common_prefix(recording[from..]).size == recording.size - from
 }
 
 test "a hole is listed closely, and the sound after it is exact" {
   recording = speech(3 * second)
   first = each(0, 5, 20_000, second - 700, second - 40, second, 3 * second - 700)
   hole = Stretch { first, last: first + each(0, 699) }
-  outcome = recovered(recording, Faults { ..unsteady(3), holes: [hole] })
+  outcome = first_pass(recording, Faults { ..unsteady(3), holes: [hole] })
   expect_honest(recording, outcome)
   [span] = outcome.spans else panic("there should be one span: {outcome.spans}")
   expect span.doubt == :unconfirmed
@@ -132,7 +75,7 @@ test "a hole is listed closely, and the sound after it is exact" {
 test "the sound between many holes is verified" {
   recording = speech(2 * second)
   holes = List.filled_by(20, at => Stretch { first: 4000 * at + 100, last: 4000 * at + 399 })
-  outcome = recovered(recording, Faults { ..unsteady(5), drops: 60, holes })
+  outcome = first_pass(recording, Faults { ..unsteady(5), drops: 60, holes })
   expect_honest(recording, outcome)
   expect outcome.spans.size == 20
   expect outcome.spans.sum(span => span.end - span.start) <= 20 * (300 + 48)
@@ -142,7 +85,7 @@ test "the sound between many holes is verified" {
 test "a scratch in a tone is listed until the tone ends" {
   recording = speech(5000) + tone(20_000, each(300, 441, 580)) + speech(9000, 2)
   scratches = [Stretch { first: 8000, last: 20_000 }]
-  outcome = recovered(recording, Faults { seed: u64(each(0..4)), jitter: 100, scratches })
+  outcome = first_pass(recording, Faults { seed: u64(each(0..4)), jitter: 100, scratches })
   expect_honest(recording, outcome)
   [span] = outcome.spans else panic("there should be one span: {outcome.spans}")
   expect 25_000 < span.end <= 25_040
@@ -151,15 +94,15 @@ test "a scratch in a tone is listed until the tone ends" {
 test "four seconds of silence or tone are bridged, by three reads at top speed" {
   middle = if each(true, false) { silence(4 * second) } else { tone(4 * second, 441) }
   recording = speech(each(0, 100, second - 100)) + middle + speech(second, 2)
-  expect_perfect(recording, unsteady(11))
-  expect recovered(recording, Faults {}).seconds[3].map(request => request.speed) == [24, 24, 24]
+  expect_recovered(recording, unsteady(11))
+  expect first_pass(recording, Faults {}).reads[3].map(request => request.speed) == [24, 24, 24]
 }
 
 test "after a longer one, none of the sound is lost, but it's listed as shifted" {
   onset = 7 * second + each(-600, -100, 0, 100, 300, 20_000)
   middle = if each(true, false) { silence(onset - 5000) } else { tone(onset - 5000, 441) }
   recording = speech(5000) + middle + speech(10_000, 2)
-  outcome = recovered(recording, unsteady(u64(onset)), 64)
+  outcome = first_pass(recording, unsteady(u64(onset)), 64)
   expect_honest(recording, outcome)
 
   [gap, rest] = outcome.spans else panic("there should be two spans: {outcome.spans}")
@@ -171,24 +114,24 @@ test "after a longer one, none of the sound is lost, but it's listed as shifted"
 }
 
 test "sound that begins just as the anchor would be given up is still exact" {
-  expect_perfect(
+  expect_recovered(
     speech(5000) + silence(5 * second - 5000 + each(-100, 0, 600)) + speech(9000, 2),
     unsteady(1),
   )
 }
 
 test "a long silence isn't retried, and no read grows with it" {
-  outcome = recovered(silence(9 * second), Faults { memory: 100, jitter: 256 })
+  outcome = first_pass(silence(9 * second), Faults { memory: 100, jitter: 256 })
   expect outcome.sound == silence(9 * second)
   expect outcome.spans == [Span { start: 5 * second, end: 9 * second, doubt: :unanchored }]
-  expect outcome.seconds.map(reads => reads.size) == [3, 3, 3, 3, 3, 1, 1, 1, 1]
-  expect outcome.seconds.all(reads => reads.all(request => request.sectors <= 5 * 75 + 11))
+  expect outcome.read_counts() == [3, 3, 3, 3, 3, 1, 1, 1, 1]
+  expect outcome.reads.all(reads => reads.all(request => request.sectors <= 5 * 75 + 11))
 }
 
 test "the sound after a very long hole is found again" {
   recording = speech(8 * second)
   hole = Stretch { first: 5000, last: 6 * second + 20_000 }
-  outcome = recovered(recording, Faults { ..unsteady(2), holes: [hole] }, 4)
+  outcome = first_pass(recording, Faults { ..unsteady(2), holes: [hole] }, 4)
   expect_honest(recording, outcome)
   expect outcome.spans.map(span => span.doubt) == [:unconfirmed, :shifted]
   expect outcome.spans[1].start < hole.last + 2500
@@ -196,7 +139,7 @@ test "the sound after a very long hole is found again" {
 
 test "reads that drop samples in a loop of sound don't cut a turn out of it" {
   recording = speech(3000) + tone(30_000, 1200) + speech(9000, 2)
-  outcome = recovered(recording, Faults { seed: u64(each(0..4)), jitter: 100, drops: 600 }, 64)
+  outcome = first_pass(recording, Faults { seed: u64(each(0..4)), jitter: 100, drops: 600 }, 64)
   expect_honest(recording, outcome)
 }
 
@@ -206,20 +149,18 @@ test "however long a loop is, drops in it never put sound out of place" {
   looped = tone(rng.between(5000, 60_000), 1177 + rng.below(1 << rng.between(4, 12)))
   recording = speech(rng.below(9000)) + looped + speech(9000, 2)
   faults = Faults { seed: rng.next(), jitter: rng.between(0, 256), drops: rng.between(300, 900) }
-  expect_honest(recording, recovered(recording, faults, 64))
+  expect_honest(recording, first_pass(recording, faults, 64))
 }
 
 test "a loop that's too long to be a tone doesn't lose the position, however long it lasts" {
   looped = tone(7 * second, each(1177, 1470, 2205, 4410))
-  expect_perfect(speech(5000) + looped + speech(9000, 2), unsteady(u64(each(0..2))))
+  expect_recovered(speech(5000) + looped + speech(9000, 2), unsteady(u64(each(0..2))))
 }
 
 test "two reads that drop the same amount within a pause don't shorten it" {
   recording = speech(5000) + silence(each(5000, 9000)) + speech(9000, 2)
   mistakes = [0, 1].map(attempt => Mistake { attempt, at: 9000, dropped: 50 })
-  outcome = recovered(recording, Faults {}, 16, mistakes)
-  expect outcome.spans == []
-  expect outcome.sound.common_prefix(recording).size == recording.size
+  expect_perfect(recording, first_pass(recording, Faults {}, 16, mistakes))
 }
 
 type Place = at_start | within_second | over_boundary | in_shifted_sound | at_end
@@ -251,7 +192,7 @@ fn expect_any_pause_is_kept(place: Place, seed: u64) {
   // If the third read dropped more, nothing shows that the other two dropped any.
   retries = if rng.below(2) == 0 { 16 } else { 1 }
   other = Mistake { attempt: 3 - mistakes[1].attempt, at: before.size, dropped: 300 }
-  outcome = recovered(
+  outcome = first_pass(
     recording,
     Faults { seed, holes },
     retries,
@@ -282,7 +223,7 @@ test "a sample that two reads agreed on is doubted again when later reads contra
   at = start + 9000
   mistakes = [0, 1].map(attempt => Mistake { attempt, at, flipped: 1 })
   holes = [Stretch { first: at + 500, last: at + 500 }]  // This is what calls for more reads.
-  outcome = recovered(recording, Faults { holes }, 16, mistakes)
+  outcome = first_pass(recording, Faults { holes }, 16, mistakes)
   expect_honest(recording, outcome)
   expect outcome.spans.filter(span => span.doubt == :unconfirmed).map(span => span.start)
     == [at + 492]
@@ -316,8 +257,8 @@ fn expect_answers_are_weighed(answers: [Answer], spoiled: Size, distance: Size) 
       flipped: u32(1 + attempt),
     })
 
-  outcome = recovered(recording, Faults {}, answers.size - 2, mistakes)
-  given = flips[..outcome.seconds[0].size].map(flip => recording[3000] ^ flip)
+  outcome = first_pass(recording, Faults {}, answers.size - 2, mistakes)
+  given = flips[..outcome.reads[0].size].map(flip => recording[3000] ^ flip)
   if outcome.spans.any(span => span.start <= 3000 < span.end) {
     expect given.size == answers.size and not given.any(sample => is_enough(given, sample))
   } else {
@@ -385,15 +326,9 @@ fn expect_any_disc_is_honest(seed: u64) {
     holes: any_damage(edit rng, recording.size),
   }
 
-  outcome = recovered(recording, faults, retries)
+  outcome = first_pass(recording, faults, retries)
   expect_honest(recording, outcome)
   expect_bounded(recording, outcome, retries)
-}
-
-fn expect_bounded(recording: [Sample], outcome: Outcome, retries: Retries) {
-  expect outcome.seconds.size <= recording.size.ceil_div(second)
-  expect outcome.seconds.all(reads => reads.size <= retries + 2)
-  expect outcome.seconds.all(reads => reads.all(request => request.sectors <= 6 * 75 + 11))
 }
 
 // The seeds are fixed, since a drive that's random will once in a great while make the same mistake
@@ -418,7 +353,7 @@ test "however bad the drive, the whole length comes out within the bounds" (
   recording = any_recording(edit rng)
   retries = rng.between(1, 6)
   holes = any_damage(edit rng, recording.size)
-  outcome = recovered(recording, Faults { seed, jitter, drops, errors, holes }, retries)
+  outcome = first_pass(recording, Faults { seed, jitter, drops, errors, holes }, retries)
   expect outcome.sound.size == recording.size
   expect_bounded(recording, outcome, retries)
 }

@@ -2,12 +2,15 @@ import io
 import random
 import system { FakeDisk }
 import tasks
-import ./bench { Mistake, Request, Spy, any_damage, drive_with }
+import ./bench { Mistake, any_damage }
 import ./disc
 import ./drive { Drive, Sample }
 import ./ledger { Doubt }
+import ./outcomes {
+  Outcome, drive_faults, expect_honest, expect_perfect, first_pass, improved, recovery_of, second,
+  span,
+}
 import ./recognition { Unrecognized }
-import ./record { Record }
 import ./replacement { OtherSound }
 import ./report
 import ./simulator { Faults, Simulator, Stretch }
@@ -16,115 +19,18 @@ import ./window { Mismatch }
 
 with Fs, Disk, FileInfo, FileControl = FakeDisk.new()
 
-const second = 44_100
-
-// `reads` has the requests that were made for each second, and last, those made after them all.
-data Outcome { sound: List<Sample> = [], spans: List<Span> = [], reads: List<List<Request>> = [] }
-
-fn Outcome.record(self) -> Record { Record(0, @sound, @spans) }
-
-fn Outcome.read_counts(self) -> List<Int> { @reads.map(requests => requests.size) }
-
-fn span(start: Size, end: Size, doubt: Doubt = :unconfirmed) -> Span { Span { start, end, doubt } }
-
-// An earlier recovery whose shifted sound is `late`, and whose other listed samples are all wrong.
-fn recovery_of(recording: [Sample], spans: [Span], late: Int = 20) -> Outcome {
-  var sound = copy recording
-  for listed in spans {
-    for at in listed.start..listed.end {
-      sound[at] = if listed.doubt == :shifted {
-        recording.get(at - late) else 0
-      } else {
-        ~recording[at]
-      }
-    }
-  }
-
-  Outcome { sound, spans }
-}
-
-fn opened(before: Outcome) -> Earlier {
-  io.save("sound", drive.to_bytes(before.sound))
-  io.save("list", before.spans.map(listed => report.line(listed)).join(""))
-  earlier.open("sound", "list", before.sound.size)
-}
-
-fn drive_faults(holes: [Stretch] = [], seed: u64 = 0) -> Faults {
-  Faults { seed, memory: 100, jitter: 256, holes }
-}
-
-fn improved(
-  recording: [Sample],
-  before: Outcome,
-  faults: Faults = drive_faults(),
-  retries: Retries = 16,
-  mistakes: [Mistake] = [],
-) -> Outcome {
-  var outcome = Outcome {}, spy = Spy { mistakes }
-  with Drive = drive_with(recording, faults) {
-    var pass = SecondPass.start(opened(before), retries)
-    loop {
-      step = with Drive = edit spy { pass.next_second() }
-      outcome.reads.push(replace(edit spy.requests, []))
-      progress = step else break
-      outcome.sound.extend(progress.sound)
-      outcome.spans.extend(progress.spans)
-    }
-
-    expect pass.newly_verified == listed_count(before) - listed_count(outcome)
-  }
-
-  expect_no_worse(before, outcome)
-  expect_bounded(before, outcome, retries)
-  outcome
-}
-
-fn listed_count(outcome: Outcome) -> Int { outcome.spans.sum(listed => listed.end - listed.start) }
-
-fn expect_no_worse(before: Outcome, after: Outcome) {
-  expect after.sound.size == before.sound.size
-  for at in 1..after.spans.size {
-    (one, next) = (after.spans[at - 1], after.spans[at])
-    expect one.end < next.start or (one.end == next.start and one.doubt != next.doubt)
-  }
-
-  (was, now) = (before.record(), after.record())
-  for at in 0..was.end() {
-    if now.doubts[at] == was.doubts[at] {
-      expect now.sound[at] == was.sound[at]
-    } else {
-      expect was.doubts[at] is not none and now.doubts[at] is none | some(:shifted)
-    }
-  }
-}
-
-fn expect_bounded(before: Outcome, after: Outcome, retries: Retries) {
-  expect Set.of(after.reads[after.reads.size - 1].map(request => request.first_sector)).size <= 3
-  for at, requests in after.reads[..after.reads.size - 1] {
-    has_doubts =
-      before.spans.any(listed => listed.start < (at + 1) * second and listed.end > at * second)
-    expect requests.size <= if has_doubts { retries + 2 } else { 0 }
-    expect requests.all(request => request.sectors <= 6 * 75 + 10)
-  }
-}
-
-fn expect_perfect(recording: [Sample], outcome: Outcome) {
-  expect outcome.spans == []
-  expect outcome.sound.common_prefix(recording).size == recording.size
-}
-
 test "only the seconds with a listed sample are reread, and twice is enough" {
   recording = speech(4 * second + 10)
   (start, end, counts) = each<(Size, Size, List<Int>)>(
-    (0, 1, [2, 0, 0, 0, 0, 0]),
-    (second - 1, second, [2, 0, 0, 0, 0, 0]),
-    (2 * second, 2 * second + 1, [0, 0, 2, 0, 0, 0]),
-    (2 * second - 9, 3 * second, [0, 2, 2, 0, 0, 0]),
-    (4 * second + 9, 4 * second + 10, [0, 0, 0, 0, 2, 0]),
+    (0, 1, [2, 0, 0, 0, 0]),
+    (second - 1, second, [2, 0, 0, 0, 0]),
+    (2 * second, 2 * second + 1, [0, 0, 2, 0, 0]),
+    (2 * second - 9, 3 * second, [0, 2, 2, 0, 0]),
+    (4 * second + 9, 4 * second + 10, [0, 0, 0, 0, 2]),
   )
   outcome = improved(recording, recovery_of(recording, [span(start, end)]))
   expect_perfect(recording, outcome)
-  expect outcome.read_counts() == counts
+  expect outcome.read_counts() == counts and outcome.closing_reads == []
 }
 
 test "a span shrinks and splits around what still can't be read" {
@@ -154,7 +60,7 @@ test "reads are lined up across seconds of silence that aren't reread" {
   before = recovery_of(recording, [span(20_000, second), span(5 * second, 6 * second)])
   outcome = improved(recording, before)
   expect_perfect(recording, outcome)
-  expect outcome.read_counts()[1..] == [0, 0, 0, 0, 3, 0]
+  expect outcome.read_counts()[1..] == [0, 0, 0, 0, 3] and outcome.closing_reads == []
 }
 
 test "once a long hole can be read, the shifted sound after it is verified in its true place" {
@@ -230,7 +136,8 @@ test "a disc is recognized by its first, middle or last second, and no others ar
     .filter(hole => hole.first != readable * second)
   before = recovery_of(recording, [])
   if [0, 5, 9].find(readable) is some(failures) {
-    expect improved(recording, before, drive_faults(holes), 1).reads[10].size == 3 * failures + 1
+    expect improved(recording, before, drive_faults(holes), 1).closing_reads.size
+      == 3 * failures + 1
   } else {
     expect improved(recording, before, drive_faults(holes), 1) fails Unrecognized {}
   }
@@ -260,7 +167,8 @@ test "a reread second's speech is read too, if its gap lies in the quiet sound t
     [10, 40, 70, 90].map(at => Mistake { attempt: 0, at: 8 * second + 9000 + at, flipped: 1 })
   (holes, mistakes) = each<(List<Stretch>, List<Mistake>)>(([hole], []), ([], spoiled))
   outcome = improved(recording, before, Faults { holes }, 2, mistakes)
-  expect outcome.read_counts()[8..] == [if holes.is_empty() { 3 } else { 4 }, 0, 0]
+  expect outcome.read_counts()[8..] == [if holes.is_empty() { 3 } else { 4 }, 0]
+  expect outcome.closing_reads == []
 }
 
 test "new damage in the verified sound before a span doesn't keep it from being verified" {
@@ -327,7 +235,8 @@ test "a gap in shifted sound is filled in line with it, and no other shifted sec
   outcome = improved(after_silence(), before, drive_faults(seed: u64(each(0..3))))
   expect outcome.spans == lost_spans([])
   expect is_late_by(outcome, 20, onset + 50, 10 * second)
-  expect [8, 9, 10].filter(at => outcome.reads[at].size > 0) == reread
+  expect [8, 9].filter(at => outcome.reads[at].size > 0) == reread
+  expect outcome.closing_reads == []
 }
 
 test "where the shifted sound on either side doesn't join, a seam keeps its reason" {
@@ -379,38 +288,6 @@ test "even a short stretch of shifted sound lines up the gap after it" {
   outcome = improved(after_silence(), before, drive_faults(seed: u64(each(0..3))))
   expect outcome.record().is_all(:shifted, spans[2].start, 10 * second)
   expect is_late_by(outcome, 20, spans[2].start, 10 * second)
-}
-
-fn first_pass(recording: [Sample], faults: Faults, retries: Retries) -> Outcome {
-  var outcome = Outcome {}
-  with Drive = drive_with(recording, faults) {
-    var recovery = Recovery.start(retries)
-    while recovery.next_second() is some(progress) {
-      outcome.sound.extend(progress.sound)
-      outcome.spans.extend(progress.spans)
-    }
-  }
-
-  outcome
-}
-
-// The harm that must never happen: a sample that's wrong or out of place and isn't listed, or a
-// shifted span that isn't one unbroken stretch of the disc.
-fn expect_honest(recording: [Sample], outcome: Outcome) {
-  padded = silence(588) + recording + silence(588)
-  var from = 0
-  for listed in outcome.spans + [span(recording.size, recording.size)] {
-    expect outcome.sound[from..listed.start].common_prefix(recording[from..]).size
-      == listed.start - from
-    if listed.doubt == :shifted {
-      sound = outcome.sound[listed.start..listed.end]
-      expect List
-        .filled_by(513, at => 588 + listed.start + at - 256)
-        .any(at => padded[at..].starts_with(sound))
-    }
-
-    from = listed.end
-  }
 }
 
 // Some of the last drive's damage is still there, some has shrunk, and some is new.
