@@ -13,7 +13,7 @@ test "silence and repeating sound give no anchor" {
   expect Anchor.last_in(tone(9000, each(1, 2, 31, 32, 100, 1176)), 0, 0) is none
 }
 
-test "a longer loop gives one, but only for a read that doesn't hold an earlier turn" {
+test "a long loop gives an anchor, but only for a read that doesn't hold an earlier turn" {
   looped = tone(9000, 1177)
   anchor = try Anchor.last_in(looped, 0, 0)
   from = anchor.position - 1176

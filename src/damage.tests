@@ -1,4 +1,4 @@
-test "it finds just the stretches that going through them all would" (
+test "the search finds just the stretches that going through them all would" (
   given: List<(u8, u8)>,
   start: u8,
   extra: u8,

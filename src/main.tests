@@ -40,7 +40,8 @@ test "an earlier recovery is never overwritten" with scenarios {
   })
 }
 
-test "nor is its list, after its sound has been given another name" with scenarios {
+test "an earlier list isn't overwritten after its sound has been given another name"
+    with scenarios {
   with_disc("abcd", () => {
     _ = run_command("disc out --hole 0-0")
     main_host().edit_disk(disk => {
@@ -227,7 +228,7 @@ test "the disc is never overwritten" with scenarios {
   })
 }
 
-test "nor is a stopped run's hidden sound, which can be recovered into another folder"
+test "a stopped run's hidden sound is spared as a disc, and can be recovered elsewhere"
     with scenarios {
   path = "out/.sound.unfinished.6853e9481bda085b.saving~"
   scenarios.run(main, autostart: false, files: [(path, counting_disc())], () => {
@@ -238,7 +239,7 @@ test "nor is a stopped run's hidden sound, which can be recovered into another f
   })
 }
 
-test "nor is a disc that has the name of the sound" with scenarios {
+test "a disc that has the name of the sound isn't overwritten" with scenarios {
   scenarios.run(main, autostart: false, files: [("out/sound.raw", "abcd")], () => {
     expect run_command("out/sound.raw out") == refusal("that folder already holds a recovery")
     expect read_file("out/sound.raw") == "abcd"
@@ -319,7 +320,7 @@ test "whatever fails, there's never a sound without its list"
   }
 }
 
-// The recovery that the ticket's cases begin with. It has only guesses for 148 samples.
+// A recovery of the counting disc that has only guesses for 148 samples.
 const one_doubt = "2992-3139 unconfirmed 0:00.067\n"
 
 fn guessed_sound() -> List<u8> {
@@ -372,7 +373,7 @@ test "shifted sound is verified in its true place once the position reaches it" 
 const unrecognized =
   "the disc doesn't match the earlier recovery: no read holds a telling piece of it"
 
-test "another disc is refused" with scenarios {
+test "a disc with other samples or of another length is refused" with scenarios {
   with_earlier(guessed_sound(), one_doubt, () => {
     write_file("letters", counting_disc().map(digit => digit - '0' + 'a'))
     expect_refused("letters out --improve earlier", "{no_match} at sample 0")
@@ -417,7 +418,7 @@ fn clipped_at(sound: [Sample], at: Size) -> List<u8> {
   concat([drive.to_bytes(sound[..at]), peak, dip, peak, drive.to_bytes(sound[at + 214..])])
 }
 
-test "and though both were recorded too loud" with scenarios {
+test "another disc is refused, though both were recorded too loud" with scenarios {
   sound = "????".repeat(1000).bytes + clipped_at(counting(), 3000)[4 * 1000..]
   with_earlier(sound, all_shifted, () => {
     write_file("other", clipped_at(lettering(6000), 3020))
@@ -425,7 +426,7 @@ test "and though both were recorded too loud" with scenarios {
   })
 }
 
-test "and though both open with the same announcement" with scenarios {
+test "another disc is refused, though both open with the same announcement" with scenarios {
   contents = drive.to_bytes(counting(3000) + lettering(85_200))
   sound = contents[..4 * 3000] + "????".repeat(37_000).bytes + contents[4 * 39_900..4 * 88_100]
   with_earlier(sound, "3000-39999 unconfirmed 0:00.068\n40000-88199 shifted 0:00.907\n", () => {
@@ -528,7 +529,7 @@ test "a hole in shifted sound is mended in line with it" with scenarios {
 
 const old_copy = "an older listening copy\n"
 
-// The ticket's header for the counting disc, and then the sound.
+// The WAV header for the counting disc, spelled out by hand, and then the sound.
 fn counting_wav(sound: [u8] = counting_disc()) -> List<u8> {
   hex = "52494646 e45d0000 57415645 666d7420 10000000 01000200 44ac0000 10b10200 04001000"
     + " 64617461 c05d0000"
@@ -628,7 +629,7 @@ test "the WAV never replaces the disc, or any recovery's file" with scenarios {
   })
 }
 
-test "nor does it on a disk that ignores case" with scenarios {
+test "the WAV doesn't replace the new recovery on a disk that ignores case" with scenarios {
   with_disc("abcd", () => {
     main_host().edit_disk(disk => { disk.ignores_case = true })
     result = run_command("disc out --wav out/{each("SOUND.RAW", "Doubts.txt")}")
@@ -646,7 +647,7 @@ test "the WAV may lie beside a recovery, or have a name like one's" with scenari
   })
 }
 
-test "a folder may lie inside the earlier recovery's" with scenarios {
+test "a second pass's folder may lie inside the earlier recovery's" with scenarios {
   with_earlier(guessed_sound(), one_doubt, () => {
     expect run_command("disc earlier/next --improve earlier").exit_code == 0
     expect read_file_bytes("earlier/next/sound.raw") == counting_disc()

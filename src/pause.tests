@@ -7,7 +7,7 @@ test "a pause of 588 samples is found even after a drop of 256, but no shorter o
   expect first_after_pause(before + tone(331, period) + speech(500, 2), 0) is none
 }
 
-test "other sound has none" {
+test "speech and longer loops have no pause" {
   expect first_after_pause(each(speech(6000), hiss(6000, 1), counting(), tone(6000, 257), []), 0)
     is none
 }

@@ -123,7 +123,7 @@ test "a piece isn't the far side of a hole if any read shows that it repeats" {
   expect pool_of([tone(2352, 400)][..] + reads).across_damage(0, 1500) is none
 }
 
-test "nor does such a piece bring back reads that may have slipped" {
+test "a piece that any read shows to repeat doesn't bring back reads that may have slipped" {
   // The piece is either in the context, or in what the reads go on to agree on.
   position = each(1040, 1090)
   context = tone(position, 400)
@@ -135,7 +135,7 @@ test "nor does such a piece bring back reads that may have slipped" {
   expect pool_of([witness][..] + reads).agreement(position, 1500, context, 2) is none
 }
 
-test "a read that has the far side both earlier and later still counts against it" {
+test "a read that has a hole's far side both earlier and later still counts against it" {
   recording = speech(1000) + tone(2528, 620)
   slipped = [2, 3, 4].map(seed => speech(1700, u64(seed)) + recording[1740..] + silence(40))
   expect pool_of(slipped).across_damage(1696, 3000) is not none
@@ -159,7 +159,7 @@ test "starting again takes two reads of all the sound around the anchor" {
   expect lost_pool_of([spoiled(each(3000 - 1176, 3031 + 1176)), sound]).bear_out(proposed) is none
 }
 
-test "it starts again where the later of the two has the anchor" {
+test "starting again puts the anchor where the later of two reads has it" {
   reads = [sound, dropping(100, 40)]
   pool = lost_pool_of(if each(true, false) { reads } else { reads.reversed() })
   anchor = try pool.bear_out(try pool.first_anchor(3588, 4000))

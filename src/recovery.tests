@@ -98,7 +98,7 @@ test "four seconds of silence or tone are bridged, by three reads at top speed" 
   expect first_pass(recording, Faults {}).reads[3].map(request => request.speed) == [24, 24, 24]
 }
 
-test "after a longer one, none of the sound is lost, but it's listed as shifted" {
+test "after seven seconds of silence or tone, no sound is lost, but it's listed as shifted" {
   onset = 7 * second + each(-600, -100, 0, 100, 300, 20_000)
   middle = if each(true, false) { silence(onset - 5000) } else { tone(onset - 5000, 441) }
   recording = speech(5000) + middle + speech(10_000, 2)
@@ -275,7 +275,11 @@ test "whatever the reads give for a sample, it's verified just when enough of th
 type Answers = List<Answer> where 3 <= it.size <= 18
 type Distance = Int where 100 <= it <= 1100
 
-test "so it is with more retries" (answers: Answers, spoiled: u8, distance: Distance) {
+test "with many retries too, a sample is verified just when enough reads agree" (
+  answers: Answers,
+  spoiled: u8,
+  distance: Distance,
+) {
   expect_answers_are_weighed(answers, spoiled % 19, distance)
 }
 

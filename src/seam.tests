@@ -34,7 +34,7 @@ test "sound that only touches its neighbors isn't known to join them" {
   expect filled(best, shifted(sound, 500, 1500, 500, 1000)) == [(1032, 1468)]
 }
 
-test "nor is it by silence, unless it covers all of the neighbor" {
+test "silence doesn't show that sound joins a neighbor, unless it covers all of that" {
   quiet = sound[..1500] + silence(1000) + sound[2500..]
   found = shifted(quiet, 1000, 2000, 0, 0)
   expect filled(shifted(quiet, 0, 3000, 1000, 1500), found) == [(1000, 1468)]

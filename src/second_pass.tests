@@ -69,7 +69,7 @@ test "once a long hole can be read, the shifted sound after it is verified in it
   expect_perfect(recording, improved(recording, recovery_of(recording, spans, each(-200, 0, 20))))
 }
 
-test "while it can't, the shifted sound is kept, and isn't reread" {
+test "while a long hole can't be read, the shifted sound after it is kept, and isn't reread" {
   recording = speech(9 * second)
   before = recovery_of(recording, [span(5000, 7 * second), span(7 * second, 9 * second, :shifted)])
   holes = [Stretch { first: 5000, last: 7 * second - 1 }]
@@ -110,7 +110,7 @@ test "another disc is refused, even if it has the same silence or tone" {
   ) fails Mismatch { position: 3 * second + 100 }
 }
 
-test "so is one that has the same sound in another place" {
+test "a disc that has the same sound in another place is refused" {
   recording = speech(2 * second)
   expect improved(
     silence(1000) + recording[..2 * second - 1000],
@@ -445,7 +445,7 @@ test "a shifted second has to be found within 588 samples" {
   }
 }
 
-test "one telling piece of it is enough, wherever that begins" {
+test "one telling piece of a shifted second is enough to replace it, wherever that begins" {
   recording = speech(second) + speech(2000, 2)
   (at, shared) = (second + each(1, 16, 31), each(31, 32))
   var other = speech(second) + speech(2000, 3)
@@ -458,7 +458,7 @@ test "one telling piece of it is enough, wherever that begins" {
   }
 }
 
-test "it may be hum, or run on past the end of the disc" {
+test "a shifted second is replaced even if it's hum, or runs on past the end of the disc" {
   (recording, late) = each(
     (speech(second - 2000) + tone(second + 2500, 735) + speech(3000, 2), 250),
     (speech(second + 120), -100),
@@ -466,7 +466,7 @@ test "it may be hum, or run on past the end of the disc" {
   expect_perfect(recording, improved(recording, shifted_after_opening(recording, late)))
 }
 
-test "its only speech may lie in the next second, and take that one's retries to read" {
+test "a shifted second's only speech may lie in the next, and take that one's retries to read" {
   recording = speech(5000) + hiss(2 * second - 5000, 1) + speech(9000, 2)
   before = shifted_after_opening(recording, -40)
   mistakes = [0, 1].map(attempt => Mistake { attempt, at: 2 * second + 10, flipped: 1 << attempt })
