@@ -10,7 +10,7 @@ import ./recovery { Progress, Recovery, Retries }
 import ./report
 import ./second_pass { SecondPass }
 import ./simulator { Faults, Stretch }
-import ./sounds { silence }
+import ./sounds { silence, speech }
 
 pub const second = 44_100
 
@@ -111,6 +111,24 @@ fn opened(before: Outcome) -> Earlier {
 
 pub fn drive_faults(holes: [Stretch] = [], seed: u64 = 0) -> Faults {
   Faults { seed, memory: 100, jitter: 256, holes }
+}
+
+// In this recording, the position is lost in the opening silence, and there are three seconds of
+// speech from `onset`.
+pub const onset = 7 * second
+
+pub fn after_silence() -> List<Sample> { silence(onset) + speech(3 * second) }
+
+// What a first pass lists for that recording, with these gaps in its shifted sound.
+pub fn lost_spans(gaps: [Span]) -> List<Span> {
+  var spans: List<Span> = [span(5 * second, onset + 50, :unanchored)], from = onset + 50
+  for gap in gaps {
+    if from < gap.start { spans.push(span(from, gap.start, :shifted)) }
+    spans.push(gap)
+    from = gap.end
+  }
+
+  spans + [span(from, onset + 3 * second, :shifted)]
 }
 
 pub fn expect_perfect(recording: [Sample], outcome: Outcome) {
