@@ -1,6 +1,7 @@
 #!/bin/sh
 # Runs the built program, $PROGRAM, on a short disc. It starts in an empty folder.
 set -eu
+. "$(dirname "$0")/helpers.sh"
 
 head -c 1764000 /dev/urandom > disc.raw
 
@@ -12,9 +13,7 @@ test ! -s scratched/doubts.txt
 "$PROGRAM" disc.raw worn --scratch 0-440999
 cmp disc.raw worn/sound.raw
 
-code=0
-"$PROGRAM" disc.raw holed --hole 300000-300999 || code=$?
-test "$code" = 1
+expect_exit 1 disc.raw holed --hole 300000-300999
 test "$(wc -l < holed/doubts.txt)" -eq 1
 
 # The bytes that differ from the disc must all be within the span that's listed.
@@ -30,19 +29,15 @@ cp disc.raw original.raw
 for name in sound.raw doubts.txt sound.unfinished; do
   mkdir "linked-$name"
   ln -s ../disc.raw "linked-$name/$name"
-  code=0
-  "$PROGRAM" disc.raw "linked-$name" --hole 0-99 || code=$?
-  test "$code" = 2
+  expect_exit 2 disc.raw "linked-$name" --hole 0-99
   cmp disc.raw original.raw
 done
 
 # Nor through a link to an earlier recovery.
 "$PROGRAM" disc.raw nested/earlier
 ln -s earlier/sound.raw nested/doubts.txt
-code=0
-"$PROGRAM" disc.raw nested || code=$?
+expect_exit 2 disc.raw nested
 cmp disc.raw nested/earlier/sound.raw
-test "$code" = 2
 
 # Links that look like a stopped run's files are removed, and what they lead to is kept.
 ln -s earlier/sound.raw nested/sound.unfinished
@@ -61,9 +56,7 @@ cp holed/sound.raw salvaged/stopped/sound.unfinished
 cp holed/doubts.txt salvaged/stopped/doubts.txt
 ln -s stopped/sound.unfinished salvaged/sound.raw
 ln -s stopped/doubts.txt salvaged/doubts.txt
-code=0
-"$PROGRAM" disc.raw salvaged/stopped --improve salvaged || code=$?
-test "$code" = 2
+expect_exit 2 disc.raw salvaged/stopped --improve salvaged
 cmp holed/sound.raw salvaged/sound.raw
 cmp holed/doubts.txt salvaged/doubts.txt
 
@@ -74,9 +67,7 @@ mkdir pointing
 ln -s ../disc.raw pointing/sound.raw
 cp holed/doubts.txt pointing
 for pair in soft.raw:holed hard.raw:holed disc.raw:pointing pointing/sound.raw:pointing; do
-  code=0
-  "$PROGRAM" "${pair%:*}" own --improve "${pair#*:}" 2> message || code=$?
-  test "$code" = 2
+  expect_exit 2 "${pair%:*}" own --improve "${pair#*:}"
   grep -qw own message
   test ! -e own
 done
@@ -94,9 +85,7 @@ for arguments in \
   "stopped/.l.wav.0f1d05aa76e14817.saving~ out --wav stopped/l.wav" \
   "stopped/.l.wav.0f1d05aa76e14817.saving~ out --wav link.wav"
 do
-  code=0
-  "$PROGRAM" $arguments 2> message || code=$?
-  test "$code" = 2
+  expect_exit 2 $arguments
   test "$(cat message)" = "reread: the recovery would overwrite the disc"
   cmp disc.raw "${arguments%% *}"
 done

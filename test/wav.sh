@@ -1,15 +1,14 @@
 #!/bin/sh
 # Tries --wav through the built program, $PROGRAM, on real links, pipes and sizes.
 set -eu
+. "$(dirname "$0")/helpers.sh"
 
 head -c 1764000 /dev/urandom > disc.raw
 cp disc.raw original.raw
 
 # Takes the arguments of a run that has to be refused before it makes the folder "out".
 expect_refused() {
-  code=0
-  "$PROGRAM" "$@" > summary 2> message || code=$?
-  test "$code" = 2
+  expect_exit 2 "$@"
   grep -q WAV message
   test ! -s summary
   test ! -e out
@@ -48,9 +47,7 @@ test ! -s second/doubts.txt
 
 # Nor does one that only leads there once the recovery has been saved.
 mkdir out
-code=0
-"$PROGRAM" disc.raw out --wav to-new-sound 2> message || code=$?
-test "$code" = 2
+expect_exit 2 disc.raw out --wav to-new-sound
 grep -q WAV message
 cmp original.raw out/sound.raw
 
