@@ -17,8 +17,8 @@ pub type DiscCheck {
 
 pub fn DiscCheck.new() -> DiscCheck { DiscCheck {} }
 
-// For when a second's reads are about to begin at the position `from`. They may use up its retries,
-// and leave out its only speech, so what lies between `start` and there is read first.
+// For when a second is about to be read from the position `from` on. That may use up its retries,
+// and leave out its only speech. So if it has had no read yet, one goes to what lies before there.
 pub fn DiscCheck.before_reading_from(
   edit self,
   edit recovery: Recovery,
@@ -30,9 +30,9 @@ pub fn DiscCheck.before_reading_from(
   claim recovery.only_adds_reads(old recovery, reads, old reads)
   claim @awaits_old_sound == old @awaits_old_sound
 
-  if reads.attempts == 0 {
-    _ = @recognition.read_for_piece(edit recovery, edit reads, window.earlier, start, from)
-  }
+  if reads.attempts > 0 { return }
+  piece = @recognition.piece_to_read(window.earlier, start, from) else return
+  _ = @recognition.read_for_piece(edit recovery, edit reads, window.earlier, piece)
 }
 
 // For when the second that begins at `start` is as good as it will get, whether or not it was read.
@@ -55,7 +55,9 @@ pub fn DiscCheck.after_second(
     @recognition.offer(window.earlier, start, end, length)
   } else {
     @recognition.look_in(reads.readings, window.earlier)
-    while @recognition.read_for_piece(edit recovery, edit reads, window.earlier, start, end) {}
+    if @recognition.piece_to_read(window.earlier, start, end) is some(piece) {
+      while @recognition.read_for_piece(edit recovery, edit reads, window.earlier, piece) {}
+    }
   }
 
   @check_replacements(reads.readings, window, start, end, length)

@@ -44,21 +44,23 @@ fn are_from(readings: [Reading], earlier: Record) -> Bool {
   pieces.find(:recognizing, earlier, from, end, pieces.sounds_of(readings)) is not :nowhere
 }
 
-// If the disc is still to be recognized, spends one of a second's reads on the telling pieces in
-// `start..end`. Returns false if it made none.
+// If the disc is still to be recognized, returns the first telling piece in `start..end`.
+pub fn Recognition.piece_to_read(self, earlier: Record, start: Size, end: Int) -> Int? {
+  if @is_recognized { none } else { telling.first_in(earlier, start, end) }
+}
+
+// Spends one of a second's reads on the piece at `from`. Returns false if the disc has been
+// recognized already, or no more reads are allowed.
 pub fn Recognition.read_for_piece(
   edit self,
   edit recovery: Recovery,
   edit reads: Reads,
   earlier: Record,
-  start: Size,
-  end: Int,
+  from: Int,
 ) -> Bool {
   claim recovery.only_adds_reads(old recovery, reads, old reads)
 
-  if @is_recognized { return false }
-  from = telling.first_in(earlier, start, end) else return false
-  if not recovery.add_read(edit reads, from) { return false }
+  if @is_recognized or not recovery.add_read(edit reads, from) { return false }
   @look_in(reads.readings.last_items(1), earlier)
   true
 }
